@@ -1,0 +1,14 @@
+# Notes
+
+## Open questions
+- **There's no real watch to copy.** The spec gives no format, so FORMAT.md is our own. A trace carries its own table of currents.
+- **What does lost time cost?** Nobody saw it. We estimate that each component stayed at its last known level, and mark all of that charge unknown.
+- **How do features share a component?** Equally, however many requests each has open. A feature that only joined a radio that was on anyway pays as much as the one that turned it on.
+
+## Rules that must always hold
+1. The charge of the features, idle use and unknown causes adds up exactly to the total, in whole units.
+2. A feature is never charged outside its own requests.
+3. Time lost to a buffer overflow is always marked unknown.
+4. Time never runs backward, and doesn't drift however often the watch changes clocks.
+5. Every request that the trace shows was never released is listed, and no request is blamed for a release that was lost.
+6. The new reader reads every file as the old one does, and a damaged trace never passes for a whole one if a reader can tell.
