@@ -85,4 +85,42 @@ void wpt_flush(struct wpt_writer *writer, struct wpt_clocks now);
 /* Flushes, and ends the trace. Don't use the writer afterward. */
 void wpt_finish(struct wpt_writer *writer, struct wpt_clocks now);
 
+/* The reader, which runs on a computer. It leaves times as ticks. */
+
+enum wpt_status {
+  WPT_OK,
+  WPT_FINISHED, /* the end record has been read, and nothing follows it */
+  WPT_NOT_A_TRACE,
+  WPT_BAD_HEADER,
+  WPT_CUT_SHORT,
+  WPT_BAD_TAG,
+  WPT_LONG_NUMBER,
+  WPT_UNLISTED,
+  WPT_EXTRA_BYTES
+};
+
+/* The fields that its kind doesn't have are 0. */
+struct wpt_event {
+  size_t offset;
+  enum wpt_tag kind;
+  uint64_t ticks;
+  unsigned component, level, slot, feature;
+  uint64_t lost_fast, lost_slow, dropped, kept;
+  uint32_t levels;
+};
+
+struct wpt_reader {
+  struct wpt_header header;
+  const uint8_t *bytes;
+  size_t size, position;
+  bool has_ended;
+  enum wpt_status status;
+};
+
+/* Reads the header. The bytes must outlive the reader. */
+enum wpt_status wpt_open(struct wpt_reader *reader, const uint8_t *bytes, size_t size);
+
+/* After any status but WPT_OK, only the event's offset is valid, and there's no more to read. */
+enum wpt_status wpt_next(struct wpt_reader *reader, struct wpt_event *event);
+
 #endif

@@ -5,7 +5,43 @@ pub type FeatureId = Int where 0 <= it < 64
 pub type Slot = Int where 0 <= it < 64
 pub type Level = Int where 0 <= it < 4
 pub type Rate = u32 where it > 0
+pub type Number = Int where it >= 0
 
 pub data Component { name: Text, microamps: [u32; 4] }
 
 pub data Header { fast_hz: Rate, slow_hz: Rate, components: List<Component>, features: List<Text> }
+
+pub data Overflow {
+  fast_ticks: Number,
+  slow_ticks: Number,
+  dropped: Number,
+  levels: u32,
+  kept: u64,
+}
+
+pub type Change =
+  | level(component: ComponentId, level: Level)
+  | acquire(slot: Slot, feature: FeatureId, component: ComponentId)
+  | release(slot: Slot)
+  | tick
+  | overflow(Overflow)
+  | end
+
+// The ticks are since the record before, by the clock that was then in use.
+pub data Record { offset: Size, ticks: Number, change: Change }
+
+pub table Problem | message: Str {
+  not_a_trace     | "this isn't a watch power trace"
+  bad_header      | "the header has a rate, a count or a name that isn't allowed"
+  cut_short       | "the trace is cut short"
+  bad_tag         | "a record is of no known kind"
+  long_number     | "a number is longer than 9 bytes"
+  unlisted        | "a record names a component or a feature that the header doesn't"
+  extra_bytes     | "there are bytes after the trace's end"
+}
+
+// The offset is where the damaged record begins, or 0 for the header.
+pub data Damage { offset: Size, problem: Problem }
+
+// What a reader found next. Nothing can be read after anything but a record.
+pub type Reading = record(Record) | finished | damaged(Damage)
