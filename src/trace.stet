@@ -1,7 +1,10 @@
 // What a trace holds. FORMAT.md has its bytes, and is the source of every limit here.
 
-pub type ComponentId = Int where 0 <= it < 16
-pub type FeatureId = Int where 0 <= it < 64
+pub const max_components = 16
+pub const max_features = 64
+
+pub type ComponentId = Int where 0 <= it < max_components
+pub type FeatureId = Int where 0 <= it < max_features
 pub type Slot = Int where 0 <= it < 64
 pub type Level = Int where 0 <= it < 4
 pub type Rate = u32 where it > 0
@@ -10,6 +13,7 @@ pub type Number = Int where it >= 0
 pub data Component { name: Text, microamps: [u32; 4] }
 
 pub data Header { fast_hz: Rate, slow_hz: Rate, components: List<Component>, features: List<Text> }
+  where 1 <= components.size <= max_components and features.size <= max_features
 
 pub data Overflow {
   fast_ticks: Number,
@@ -26,6 +30,16 @@ pub type Change =
   | tick
   | overflow(Overflow)
   | end
+
+// Whether the header lists every component and feature that the change names.
+pub fn Header.lists(self, change: Change) -> Bool {
+  match change {
+    :level(component, _) => component < @components.size
+    :acquire(_, feature, component) => feature < @features.size and component < @components.size
+    :overflow(overflow) => (u64(overflow.levels) >> (2 * @components.size)) == 0
+    :release(_) | :tick | :end => true
+  }
+}
 
 // The ticks are since the record before, by the clock that was then in use.
 pub data Record { offset: Size, ticks: Number, change: Change }

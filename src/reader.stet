@@ -1,0 +1,128 @@
+// Reads a trace's bytes, in place of the older C reader.
+must not panic
+
+import ./trace {
+  Change, Component, ComponentId, Damage, FeatureId, Header, Level, Number, Overflow, Problem, Rate,
+  Reading, Record, Slot,
+}
+
+const magic = "WPT1"
+const max_name_size = 31
+const max_number_size = 9
+
+// The bytes that are left. Each method reads one of the format's types, or fails with a Problem.
+type Input { rest: [u8] }
+
+fn Input.bytes(edit self, size: Size) -> [u8] {
+  if size > @rest.size { fail Problem.cut_short }
+  bytes = @rest[..size]
+  @rest = @rest[size..]
+  bytes
+}
+
+fn Input.byte(edit self) -> u8 { @bytes(1)[0] }
+fn Input.le32(edit self) -> u32 { @bytes(4).load_le32(0) }
+fn Input.le64(edit self) -> u64 { @bytes(8).load_le64(0) }
+
+fn Input.number(edit self) -> Number {
+  var number: u64 = 0
+  for place in 0..max_number_size {
+    byte = @byte()
+    number |= u64(byte & 0x7f) << (7 * place)
+    if byte < 0x80 { return Int(number) }
+  }
+
+  fail Problem.long_number
+}
+
+fn Input.count(edit self, least: u8, most: u8) -> u8 {
+  count = @byte()
+  if count < least or count > most { fail Problem.bad_header }
+  count
+}
+
+fn Input.name(edit self) -> Text {
+  var name = ""
+  for _ in 0..@count(1, max_name_size) {
+    byte = @byte()
+    if byte is not '!'..='~' { fail Problem.bad_header }
+    name.push(byte)
+  }
+
+  name
+}
+
+fn Input.header(edit self) -> Header {
+  @rest = @rest.strip_prefix(magic) else fail Problem.not_a_trace
+  fast_hz = Rate.of(@le32()) else fail Problem.bad_header
+  slow_hz = Rate.of(@le32()) else fail Problem.bad_header
+
+  var components = List<Component>(), features = List<Text>()
+  for _ in 0..@count(1, trace.max_components) {
+    name = @name()
+    var microamps = [u32(0); 4]
+    for edit current in microamps { current = @le32() }
+    components.push(Component { name, microamps })
+  }
+
+  for _ in 0..@count(0, trace.max_features) { features.push(@name()) }
+
+  Header { fast_hz, slow_hz, components, features }
+}
+
+fn Input.overflow(edit self) -> Overflow {
+  fast_ticks = @number()
+  slow_ticks = @number()
+  dropped = @number()
+  levels = @le32()
+  Overflow { fast_ticks, slow_ticks, dropped, levels, kept: @le64() }
+}
+
+// Reads the fields that follow a record's ticks.
+fn Input.change(edit self, tag: u8) -> Change {
+  match tag {
+    0x00..=0x3f => :level(tag & 15, tag >> 4)
+    0x40..=0x7f => {
+      fields = @bytes(2)
+      feature = FeatureId.of(fields[0]) else fail Problem.unlisted
+      component = ComponentId.of(fields[1]) else fail Problem.unlisted
+      :acquire(tag & 63, feature, component)
+    }
+    0x80..=0xbf => :release(tag & 63)
+    0xc0 => :tick
+    0xc1 => :end
+    else => :overflow(@overflow())
+  }
+}
+
+fn Input.record(edit self, offset: Size) -> Record {
+  tag = @byte()
+  if tag > 0xc2 { fail Problem.bad_tag }
+  ticks = @number()
+  Record { offset, ticks, change: @change(tag) }
+}
+
+pub type Reader { pub readonly header: Header, size: Size, input: Input, has_ended: Bool = false }
+  claim @input.rest.size <= @size
+
+// Reads the header, or fails with its Damage.
+pub fn Reader.open(bytes: [u8]) -> Reader {
+  var input = Input { rest: bytes }
+  header = input.header() catch problem { fail Damage { offset: 0, problem } }
+  Reader { header, size: bytes.size, input }
+}
+
+pub fn Reader.next(edit self) -> Reading {
+  claim if result is :record(record) { @header.lists(record.change) }
+
+  offset = @size - @input.rest.size
+  if @has_ended {
+    if @input.rest.is_empty() { return :finished }
+    return :damaged(Damage { offset, problem: :extra_bytes })
+  }
+
+  record = @input.record(offset) catch problem { return :damaged(Damage { offset, problem }) }
+  if not @header.lists(record.change) { return :damaged(Damage { offset, problem: :unlisted }) }
+  @has_ended = record.change is :end
+  :record(record)
+}
