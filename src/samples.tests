@@ -1,6 +1,6 @@
 // Traces that several modules' tests share.
 import ./old_writer { Action, Call, Writer }
-import ./trace { Change, Component, Damage, Header, Overflow, Problem, Reading, Record }
+import ./trace { Change, Component, Damage, Header, Level, Overflow, Problem, Reading, Record }
 
 // Neither clock's tick is a whole number of microseconds.
 pub fn header() -> Header {
@@ -30,6 +30,28 @@ pub fn write(steps: [Step], buffer_size: u16 = 60_000) -> List<u8> {
   var writer = Writer.open(header(), buffer_size)
   writer.run(calls)
 }
+
+// Generated steps use few values, so that requests often overlap and slots are used again.
+pub type Few = Int where 0 <= it < 3
+pub type Part = Int where 0 <= it < 2
+pub type Move = level(Part, Level) | acquire(Few, Few, Part) | release(Few) | tick | flush
+pub data Script { moves: List<(u32, Move)>, buffer_size: u8 }
+
+pub fn Script.steps(self) -> List<Step> {
+  @moves.map(((wait, move)) => {
+    action: Action = match move {
+      :level(component, level) => :set_level(component, level)
+      :acquire(slot, feature, component) => :acquire(31 * slot, feature, component)
+      :release(slot) => :release(31 * slot)
+      :tick => :tick
+      :flush => :flush
+    }
+
+    Step { wait, action }
+  })
+}
+
+pub fn Script.trace(self) -> List<u8> { write(@steps(), @buffer_size) }
 
 pub const header_size = 73
 

@@ -1,0 +1,54 @@
+import ./old_reader { OldReader }
+import ./samples { Script, Step }
+import ./trace { Header, Record }
+
+test "the readers agree on whatever the writer writes" (script: Script) {
+  expect compare(script.trace()) is :same(_, none)
+}
+
+test "the readers agree on a trace of several batches" {
+  steps = List.filled(2 * batch_size, Step { wait: 1, action: :tick })
+  expect compare(samples.write(steps)) == :same(2 * batch_size + 1, none)
+}
+
+test "the readers agree on a trace that's cut anywhere" {
+  bytes = samples.every_kind()
+  for size in 0..bytes.size { expect compare(bytes[..size]) is :same(_, some(_)) }
+}
+
+test "the readers agree on a trace with any one byte changed" {
+  set_time_limit(120s)
+  good = samples.every_kind()
+  for offset in 0..good.size {
+    var bytes = copy good
+    for byte in 0..256 {
+      bytes[offset] = u8(byte)
+      expect compare(bytes) is :same(_, _)
+    }
+  }
+}
+
+test "the readers agree on any bytes after a header" (records: List<u8>) {
+  expect compare(concat([samples.write([])[..samples.header_size], records])) is :same(_, _)
+}
+
+test "a record that differs is shown as each reader has it" {
+  var readings = samples.readings_of_every_kind()
+  readings[2] = :record(Record { offset: 81, ticks: 7, change: :tick })
+  OldReader.read.answer_next(readings)
+  expect compare(samples.every_kind()) == :different(
+    2,
+    `record(Record { offset: 81, ticks: 6, change: tick })`,
+    `record(Record { offset: 81, ticks: 7, change: tick })`,
+  )
+}
+
+test "an old reader that stops early, or has no answer, differs" {
+  OldReader.read.answer_next(each(List<Reading>(), [:finished]))
+  expect compare(samples.every_kind()) is :different(0, _, _)
+}
+
+test "a header that differs is noticed" {
+  OldReader.header.answer_next(Header { ..samples.header(), slow_hz: 32_000 })
+  expect compare(samples.every_kind()) is :different(0, _, _)
+}
