@@ -2,6 +2,8 @@
 
 pub const max_components = 16
 pub const max_features = 64
+pub const processor = 0  // The component whose level decides which clock is in use.
+pub const resting = 0    // The level of a component that isn't on.
 
 pub type ComponentId = Int where 0 <= it < max_components
 pub type FeatureId = Int where 0 <= it < max_features
@@ -22,6 +24,9 @@ pub data Overflow {
   levels: u32,
   kept: u64,
 }
+
+// A component's level after the lost time.
+pub fn Overflow.level_of(self, component: ComponentId) -> Level { (@levels >> (2 * component)) & 3 }
 
 pub type Change =
   | level(component: ComponentId, level: Level)

@@ -1,0 +1,69 @@
+// Joins the watch's two clocks into one time.
+must not panic
+
+import ./trace { Change, Header, Number, Rate, Record }
+
+// Microseconds since the trace began.
+pub type Time = Int where it >= 0
+
+// A record with its time. Only an overflow lasts, so `until` is `at` for the other changes.
+pub data Event { at: Time, until: Time, change: Change }
+  where at <= until and (change is :overflow(_) or at == until)
+
+// The trace is longer than an Int can count, which only damage can make it.
+pub data TooLong {}
+
+const micros_per_second = 1_000_000
+
+// Whether `time` is the true time after these ticks, rounded down to a microsecond. Both sides are
+// multiplied by the two rates, so that nothing is divided.
+spec fn is_time_of(time: Int, fast: Int, fast_hz: Int, slow: Int, slow_hz: Int) -> Bool {
+  time * fast_hz * slow_hz
+    <= 1_000_000 * (fast * slow_hz + slow * fast_hz)
+    < (time + 1) * fast_hz * slow_hz
+}
+
+// The time always comes from the total ticks of each clock, so rounding never builds up.
+pub type Clocks {
+  fast_hz: Rate,
+  slow_hz: Rate,
+  fast_ticks: Number = 0,
+  slow_ticks: Number = 0,
+  is_running: Bool = false,
+  pub readonly now: Time = 0,
+}
+  claim is_time_of(@now, @fast_ticks, @fast_hz, @slow_ticks, @slow_hz)
+
+pub fn Clocks.new(header: Header) -> Clocks {
+  Clocks { fast_hz: header.fast_hz, slow_hz: header.slow_hz }
+}
+
+fn Clocks.advance(edit self, fast: Number, slow: Number) {
+  claim @now >= old @now
+
+  fast_ticks = @fast_ticks.checked_add(fast) else fail TooLong {}
+  slow_ticks = @slow_ticks.checked_add(slow) else fail TooLong {}
+  ticks = i128(fast_ticks) * @slow_hz + i128(slow_ticks) * @fast_hz
+  @now = Time.of(ticks * micros_per_second / (i128(@fast_hz) * @slow_hz)) else fail TooLong {}
+  @fast_ticks = fast_ticks
+  @slow_ticks = slow_ticks
+}
+
+// Gives the next record its time.
+pub fn Clocks.place(edit self, record: Record) -> Event {
+  claim if succeeds { result.at >= old @now and result.until == @now }
+  claim if succeeds { result.change == record.change }
+
+  if @is_running { @advance(record.ticks, 0) } else { @advance(0, record.ticks) }
+  at = @now
+  match record.change {
+    :level(trace.processor, level) => @is_running = level != trace.resting
+    :overflow(overflow) => {
+      @advance(overflow.fast_ticks, overflow.slow_ticks)
+      @is_running = overflow.level_of(trace.processor) != trace.resting
+    }
+    else => {}
+  }
+
+  Event { at, until: @now, change: record.change }
+}
