@@ -3,10 +3,13 @@ import cli
 import io
 import system
 import ./compare
+import ./listing
+import ./timeline { Timeline }
 import ./trace { Damage }
 
 // Reads a smartwatch's power trace.
 type Command =
+  | events(trace: cli.File)   // list the events, with their times in seconds
   | compare(trace: cli.File)  // check this reader's events against the old C reader's
 
 Command is cli.Cli
@@ -17,8 +20,24 @@ fn read_trace(file: cli.File) -> List<u8> {
   io.read(file.path()) catch e { fail Failure.unreadable("{e}") }
 }
 
-fn print(text: Str) {
-  io.with_stdout(add => add(text)) catch e { fail Failure.output_lost("{e}") }
+fn with_output(fill: fn(fn([u8]) fails io.Error) fails io.Error) {
+  io.with_stdout(fill) catch e { fail Failure.output_lost("{e}") }
+}
+
+fn print(text: Str) { with_output(add => add(text)) }
+
+// Lets `show` print what can be read of the trace, and then fails if the rest is damaged.
+fn show_trace(file: cli.File, show: fn(edit Timeline) fails Failure) {
+  bytes = read_trace(file)
+  var timeline = Timeline.open(bytes) catch damage { fail Failure.damaged(damage) }
+  show(edit timeline)
+  if timeline.damage is some(damage) { fail Failure.damaged(damage) }
+}
+
+fn print_events(edit timeline: Timeline) {
+  with_output(add => {
+    while timeline.next() is some(event) { add(listing.event_line(timeline.header(), event)) }
+  })
 }
 
 fn print_comparison(bytes: [u8]) {
@@ -37,6 +56,7 @@ fn print_comparison(bytes: [u8]) {
 
 fn run(command: Command) {
   match command {
+    :events(file) => show_trace(file, print_events)
     :compare(file) => print_comparison(read_trace(file))
   }
 }

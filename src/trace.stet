@@ -57,6 +57,7 @@ pub table Problem | message: Str {
   long_number     | "a number is longer than 9 bytes"
   unlisted        | "a record names a component or a feature that the header doesn't"
   extra_bytes     | "there are bytes after the trace's end"
+  too_long        | "the trace lasts over 292,000 years"
 }
 
 // The offset is where the damaged record begins, or 0 for the header.
