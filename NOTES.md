@@ -12,3 +12,9 @@
 4. Time never runs backward, and doesn't drift however often the watch changes clocks.
 5. Every request that the trace shows was never released is listed, and no request is blamed for a release that was lost.
 6. The new reader reads every file as the old one does, and a damaged trace never passes for a whole one if a reader can tell.
+
+## Other rules
+- An acquire in a slot that's still open ends the earlier request there, and lists it as never released.
+- A request that's open at the trace's `end` record was never released, however young it is. A trace that breaks off before that record blames no request for being open.
+- A release with no open request changes nothing, and is counted.
+- A request that began during an overflow counts from the overflow's end.

@@ -28,6 +28,9 @@ pub data Overflow {
 // A component's level after the lost time.
 pub fn Overflow.level_of(self, component: ComponentId) -> Level { (@levels >> (2 * component)) & 3 }
 
+// Whether the slot's request stayed open through the lost time.
+pub fn Overflow.keeps(self, slot: Slot) -> Bool { ((@kept >> slot) & 1) == 1 }
+
 pub type Change =
   | level(component: ComponentId, level: Level)
   | acquire(slot: Slot, feature: FeatureId, component: ComponentId)
