@@ -18,3 +18,4 @@
 - A request that's open at the trace's `end` record was never released, however young it is. A trace that breaks off before that record blames no request for being open.
 - A release with no open request changes nothing, and is counted.
 - A request that began during an overflow counts from the overflow's end.
+- Picocoulombs that don't divide evenly go one each to the features with the oldest open requests.
