@@ -1,0 +1,94 @@
+// Estimates the charge that the watch used between events, and decides who is responsible for it.
+import ./clocks { Event, Time }
+import ./ledger { Cause, Charge, Ledger }
+import ./requests { Requests, is_begun_by, is_ended_by }
+import ./trace { ComponentId, Header, Level }
+
+// One component, and the level that it was last known to be at.
+pub data Load { microamps: [u32; 4], level: Level = trace.resting }
+
+pub type Meter {
+  pub readonly loads: List<Load>,
+  pub readonly requests: Requests = Requests(),
+  pub readonly ledger: Ledger,
+  pub readonly now: Time = 0,
+  pub readonly lost_time: Time = 0,
+} where loads.size <= trace.max_components
+
+pub fn Meter.new(header: Header) -> Meter {
+  loads = header.components.map(component => Load { microamps: component.microamps })
+  Meter { loads, ledger: Ledger(header.features.size) }
+}
+
+spec fn current_of(loads: [Load]) -> Int { loads.sum(load => load.microamps[load.level]) }
+
+spec fn holds_something_on(feature: Int, requests: Requests, loads: [Load]) -> Bool {
+  any request in requests.open {
+    request.feature == feature
+      and request.component < loads.size
+      and loads[request.component].level != trace.resting
+  }
+}
+
+// Who is responsible for what the component is drawing now.
+pub fn Meter.cause(self, component: ComponentId) -> Cause {
+  if @loads[component].level == trace.resting { return :idle }
+  holders = @requests.holders(component)
+  if holders.is_empty() { :unrequested } else { :held(holders) }
+}
+
+// Charges for the time up to the event's end, and then makes its change.
+pub fn Meter.apply(edit self, event: Event) {
+  require event.at >= @now
+  claim @now == event.until
+  claim @ledger.total == old @ledger.total + current_of(old @loads) * (event.until - old @now)
+
+  // Only a feature with an open request is charged. No request begins or ends between two events.
+  claim @ledger.features.size == old @ledger.features.size
+  claim every feature in 0..@ledger.features.size {
+    @ledger.features[feature] == (old @ledger.features)[feature]
+      or holds_something_on(feature, old @requests, old @loads)
+  }
+
+  claim every request in @requests.open {
+    is_begun_by(request, event)
+      or ((old @requests.open).has(request) and not is_ended_by(request, event.change))
+  }
+
+  // All of an overflow's time is marked lost, with all of its charge, and nothing else is.
+  claim @lost_time == old @lost_time + (event.until - event.at)
+  claim @ledger.lost == old @ledger.lost + current_of(old @loads) * (event.until - event.at)
+
+  @charge_for(event.at - @now, is_lost: false)
+  match event.change {
+    :level(component, level) => @loads[component].level = level
+    :overflow(overflow) => {
+      @charge_for(event.until - event.at, is_lost: true)
+      @lost_time += event.until - event.at
+      for component, edit load in @loads { load.level = overflow.level_of(component) }
+    }
+    :acquire(_, _, _) | :release(_) | :tick | :end => {}
+  }
+
+  @requests.apply(event)
+  @now = event.until
+}
+
+fn Meter.charge_for(edit self, duration: Time, is_lost: Bool) {
+  claim @ledger.total == old @ledger.total + current_of(@loads) * duration
+  claim @ledger.lost == old @ledger.lost + if is_lost { current_of(@loads) * duration } else { 0 }
+  claim @ledger.features.size == old @ledger.features.size
+  claim every feature in 0..@ledger.features.size {
+    @ledger.features[feature] == (old @ledger.features)[feature]
+      or (not is_lost and holds_something_on(feature, @requests, @loads))
+  }
+
+  for component, load in @loads {
+    invariant @ledger.total == old @ledger.total + current_of(@loads[..component]) * duration
+    invariant @ledger.lost
+      == old @ledger.lost + if is_lost { @ledger.total - old @ledger.total } else { 0 }
+
+    charge = Charge(i128(load.microamps[load.level]) * duration)
+    @ledger.book(charge, if is_lost { :lost } else { @cause(component) })
+  }
+}
