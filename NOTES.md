@@ -19,3 +19,4 @@
 - A release with no open request changes nothing, and is counted.
 - A request that began during an overflow counts from the overflow's end.
 - Picocoulombs that don't divide evenly go one each to the features with the oldest open requests.
+- Features with equal charge are ranked in the header's order.

@@ -4,11 +4,14 @@ import io
 import system
 import ./compare
 import ./listing
+import ./meter { Meter }
+import ./report
 import ./timeline { Timeline }
 import ./trace { Damage }
 
 // Reads a smartwatch's power trace.
 type Command =
+  | report(trace: cli.File)   // rank the features by charge, and list requests never released
   | events(trace: cli.File)   // list the events, with their times in seconds
   | compare(trace: cli.File)  // check this reader's events against the old C reader's
 
@@ -34,6 +37,12 @@ fn show_trace(file: cli.File, show: fn(edit Timeline) fails Failure) {
   if timeline.damage is some(damage) { fail Failure.damaged(damage) }
 }
 
+fn print_report(edit timeline: Timeline) {
+  var meter = Meter(timeline.header())
+  while timeline.next() is some(event) { meter.apply(event) }
+  print(report.report(timeline.header(), meter, is_damaged: timeline.damage is not none))
+}
+
 fn print_events(edit timeline: Timeline) {
   with_output(add => {
     while timeline.next() is some(event) { add(listing.event_line(timeline.header(), event)) }
@@ -56,6 +65,7 @@ fn print_comparison(bytes: [u8]) {
 
 fn run(command: Command) {
   match command {
+    :report(file) => show_trace(file, print_report)
     :events(file) => show_trace(file, print_events)
     :compare(file) => print_comparison(read_trace(file))
   }

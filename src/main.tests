@@ -1,13 +1,89 @@
 // These tests run the real main on a simulated machine.
 import server/scenarios { CommandResult, run_command, start_command, write_file }
 import ./old_reader { OldReader }
-import ./samples
+import ./samples { Step }
 
 // Runs a test's commands on a machine that has these bytes in the file "trace".
 fn with_trace(bytes: [u8], scene: fn()) {
   scenarios.run(main, autostart: false, () => {
     write_file("trace", bytes)
     scene()
+  })
+}
+
+const second: u32 = 32_768
+
+// The processor sleeps throughout, at 5 microamperes, and the radio draws 5000 while it's on.
+fn leaky_radio() -> List<u8> {
+  samples.write(
+    [
+      Step { wait: 0, action: :set_level(1, 2) },
+      Step { wait: second, action: :acquire(4, 1, 1) },
+      Step { wait: second, action: :acquire(7, 2, 1) },
+      Step { wait: second, action: :acquire(4, 1, 1) },
+      Step { wait: second, action: :release(4) },
+      Step { wait: 0, action: :release(4) },
+      Step { wait: 2 * second, action: :tick },  // This doesn't fit.
+      Step { wait: second, action: :flush },
+      Step { wait: second, action: :tick },
+    ],
+    buffer_size: 26,
+  )
+}
+
+test "report ranks the features, and lists the requests never released" with scenarios {
+  stdout = """
+    The trace lasts 8.000000 s, with 1.000000 s lost to overflow.
+
+    rank  cause                          picocoulombs    mAh   share
+       1  sync                         20,000,000,000  0.006   50.0%
+       2  steps                        10,000,000,000  0.003   25.0%
+       3  music                                     0  0.000    0.0%
+          idle                             35,000,000  0.000    0.1%
+          unknown: on with no request   5,000,000,000  0.001   12.5%
+          unknown: lost to overflow     5,005,000,000  0.001   12.5%
+          total                        40,040,000,000  0.011  100.0%
+
+    Requests never released: 2
+    feature  component  slot  from (s)  held (s)  until
+    sync     radio         7  2.000000  6.000000  the trace's end
+    steps    radio         4  1.000000  2.000000  its slot's reuse
+
+    Requests that ended in an overflow: 0
+    Releases with no open request: 1
+
+    """
+  with_trace(leaky_radio(), () => {
+    expect run_command("report trace") == CommandResult { stdout }
+  })
+}
+
+test "report blames nobody for being open where a trace breaks off" with scenarios {
+  stdout = """
+    The trace is damaged. What can be read lasts 1.000000 s, with 0.000000 s lost to overflow.
+
+    rank  cause                         picocoulombs    mAh   share
+       1  music                                    0  0.000    0.0%
+       2  steps                                    0  0.000    0.0%
+       3  sync                                     0  0.000    0.0%
+          idle                             5,000,000  0.000    0.1%
+          unknown: on with no request  5,000,000,000  0.001   99.9%
+          unknown: lost to overflow                0  0.000    0.0%
+          total                        5,005,000,000  0.001  100.0%
+
+    Requests never released: 0
+
+    Requests open where the trace breaks off: 1
+    feature  component  slot  from (s)  held (s)  until
+    steps    radio         4  1.000000  0.000000  the damage
+
+    Requests that ended in an overflow: 0
+    Releases with no open request: 0
+
+    """
+  stderr = "watchtrace: byte 81: the trace is cut short\n"
+  with_trace(leaky_radio()[..83], () => {
+    expect run_command("report trace") == CommandResult { exit_code: 1, stdout, stderr }
   })
 }
 

@@ -1,4 +1,3 @@
-import ./old_writer { Action }
 import ./samples { Script, Step }
 import ./timeline { Timeline }
 

@@ -6,7 +6,11 @@ pub data Request { slot: Slot, feature: FeatureId, component: ComponentId, since
 
 // A request that was never released, and when we stop counting it.
 pub data Leak { request: Request, until: Time, reason: LeakReason }
-pub type LeakReason = trace_ended | slot_reused
+
+pub table LeakReason | description: Str {
+  trace_ended        | "the trace's end"
+  slot_reused        | "its slot's reuse"
+}
 
 pub type Requests {
   pub readonly open: List<Request> = [],  // The oldest is first.
