@@ -6,14 +6,16 @@ import ./compare
 import ./listing
 import ./meter { Meter }
 import ./report
+import ./stretches
 import ./timeline { Timeline }
 import ./trace { Damage }
 
 // Reads a smartwatch's power trace.
 type Command =
-  | report(trace: cli.File)   // rank the features by charge, and list requests never released
-  | events(trace: cli.File)   // list the events, with their times in seconds
-  | compare(trace: cli.File)  // check this reader's events against the old C reader's
+  | report(trace: cli.File)     // rank the features by charge, and list requests never released
+  | stretches(trace: cli.File)  // list who is responsible for each stretch of time
+  | events(trace: cli.File)     // list the events, with their times in seconds
+  | compare(trace: cli.File)    // check this reader's events against the old C reader's
 
 Command is cli.Cli
 
@@ -43,6 +45,14 @@ fn print_report(edit timeline: Timeline) {
   print(report.report(timeline.header(), meter, is_damaged: timeline.damage is not none))
 }
 
+fn print_stretches(edit timeline: Timeline) {
+  header = copy timeline.header()
+  with_output(add => {
+    add(listing.stretch_heading())
+    stretches.each_stretch(edit timeline, stretch => add(listing.stretch_line(header, stretch)))
+  })
+}
+
 fn print_events(edit timeline: Timeline) {
   with_output(add => {
     while timeline.next() is some(event) { add(listing.event_line(timeline.header(), event)) }
@@ -66,6 +76,7 @@ fn print_comparison(bytes: [u8]) {
 fn run(command: Command) {
   match command {
     :report(file) => show_trace(file, print_report)
+    :stretches(file) => show_trace(file, print_stretches)
     :events(file) => show_trace(file, print_events)
     :compare(file) => print_comparison(read_trace(file))
   }

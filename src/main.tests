@@ -87,6 +87,26 @@ test "report blames nobody for being open where a trace breaks off" with scenari
   })
 }
 
+test "stretches says who is responsible for each" with scenarios {
+  stdout = """
+          from (s)       until (s)         picocoulombs  responsible
+          0.000000        1.000000        5,005,000,000  radio at 2: unknown (no request)
+          1.000000        2.000000        5,005,000,000  radio at 2: steps
+          2.000000        3.000000        5,005,000,000  radio at 2: steps, sync
+          3.000000        4.000000        5,005,000,000  radio at 2: sync, steps
+          4.000000        6.000000       10,010,000,000  radio at 2: sync
+          6.000000        7.000000        5,005,000,000  unknown (lost to overflow)
+          7.000000        8.000000        5,005,000,000  radio at 2: sync
+
+    """
+  with_trace(leaky_radio(), () => {
+    expect run_command("stretches trace") == CommandResult { stdout }
+    write_file("other", samples.every_kind())
+    lines = run_command("stretches other").stdout.lines()
+    expect lines[1].ends_with(" 3,500,000  idle")
+  })
+}
+
 test "events lists each record at its joined time" with scenarios {
   stdout = """
           0.500000  cpu goes to level 1
