@@ -3,6 +3,7 @@ import cli
 import io
 import system
 import ./compare
+import ./demo
 import ./listing
 import ./meter { Meter }
 import ./report
@@ -12,17 +13,23 @@ import ./trace { Damage }
 
 // Reads a smartwatch's power trace.
 type Command =
-  | report(trace: cli.File)     // rank the features by charge, and list requests never released
+  | report(trace: cli.File)  // rank the features by charge, and list requests never released
   | stretches(trace: cli.File)  // list who is responsible for each stretch of time
-  | events(trace: cli.File)     // list the events, with their times in seconds
-  | compare(trace: cli.File)    // check this reader's events against the old C reader's
+  | events(trace: cli.File)  // list the events, with their times in seconds
+  | compare(trace: cli.File)  // check this reader's events against the old C reader's
+  | demo(new_trace: cli.File, Demo)  // record a made-up watch with the old C writer
+
+data Demo {
+  hours: demo.Hours = 24,  // how long to record
+}
 
 Command is cli.Cli
+Demo is cli.Cli { hours as "--hours N" }
 
-type Failure = damaged(Damage) | unreadable(Text) | output_lost(Text) | readers_differ
+type Failure = damaged(Damage) | file_failed(Text) | output_lost(Text) | readers_differ
 
 fn read_trace(file: cli.File) -> List<u8> {
-  io.read(file.path()) catch e { fail Failure.unreadable("{e}") }
+  io.read(file.path()) catch e { fail Failure.file_failed("{e}") }
 }
 
 fn with_output(fill: fn(fn([u8]) fails io.Error) fails io.Error) {
@@ -73,12 +80,18 @@ fn print_comparison(bytes: [u8]) {
   }
 }
 
+fn save_demo(path: Path, hours: demo.Hours) {
+  bytes = demo.record(hours) catch _ { panic("the demo's watch keeps to the format") }
+  io.save_new(path, bytes) catch e { fail Failure.file_failed("{e}") }
+}
+
 fn run(command: Command) {
   match command {
     :report(file) => show_trace(file, print_report)
     :stretches(file) => show_trace(file, print_stretches)
     :events(file) => show_trace(file, print_events)
     :compare(file) => print_comparison(read_trace(file))
+    :demo(file, options) => save_demo(file.path(), options.hours)
   }
 }
 
@@ -91,7 +104,7 @@ fn main() -> u8 {
   run(command) catch failure {
     return match failure {
       :damaged(damage) => report_error(1, "byte {damage.offset}: {damage.problem.message}")
-      :unreadable(message) => report_error(2, message)
+      :file_failed(message) => report_error(2, message)
       :output_lost(message) => report_error(3, "the output is incomplete: {message}")
       :readers_differ => 4
     }

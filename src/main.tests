@@ -1,5 +1,5 @@
 // These tests run the real main on a simulated machine.
-import server/scenarios { CommandResult, run_command, start_command, write_file }
+import server/scenarios { CommandResult, read_file, run_command, start_command, write_file }
 import ./old_reader { OldReader }
 import ./samples { Step }
 
@@ -176,6 +176,16 @@ test "compare shows where the readers differ" with scenarios {
 
       """
     expect run_command("compare trace") == CommandResult { exit_code: 4, stdout }
+  })
+}
+
+test "demo records a trace, but never over another file" with scenarios {
+  with_trace("precious", () => {
+    expect run_command("demo new --hours 1") == CommandResult {}
+    expect run_command("compare new").exit_code == 0
+    expect run_command("demo trace --hours 1").exit_code == 2
+    expect read_file("trace") == "precious"
+    expect run_command("demo other --hours 0").exit_code == 2
   })
 }
 
