@@ -20,3 +20,4 @@
 - A request that began during an overflow counts from the overflow's end.
 - Picocoulombs that don't divide evenly go one each to the features with the oldest open requests.
 - Features with equal charge are ranked in the header's order.
+- Unreleased requests share a row of the report if they have the same feature, component, slot and ending. The row has their count, the first one's start and their total time.

@@ -45,9 +45,9 @@ test "report ranks the features, and lists the requests never released" with sce
           total                        40,040,000,000  0.011  100.0%
 
     Requests never released: 2
-    feature  component  slot  from (s)  held (s)  until
-    sync     radio         7  2.000000  6.000000  the trace's end
-    steps    radio         4  1.000000  2.000000  its slot's reuse
+    feature  component  slot  times  first (s)  held (s)  until
+    sync     radio         7      1   2.000000  6.000000  the trace's end
+    steps    radio         4      1   1.000000  2.000000  its slot's reuse
 
     Requests that ended in an overflow: 0
     Releases with no open request: 1
@@ -55,6 +55,19 @@ test "report ranks the features, and lists the requests never released" with sce
     """
   with_trace(leaky_radio(), () => {
     expect run_command("report trace") == CommandResult { stdout }
+  })
+}
+
+test "report gives one row to a request that leaks again and again" with scenarios {
+  steps = List.filled(1001, Step { wait: second, action: :acquire(9, 0, 0) })
+  with_trace(samples.write(steps + [Step { wait: second, action: :release(9) }]), () => {
+    expect run_command("report trace").stdout.contains("""
+      Requests never released: 1000
+      feature  component  slot  times  first (s)     held (s)  until
+      music    cpu           9   1000   1.000000  1000.000000  its slot's reuse
+
+
+      """)
   })
 }
 
@@ -74,8 +87,8 @@ test "report blames nobody for being open where a trace breaks off" with scenari
     Requests never released: 0
 
     Requests open where the trace breaks off: 1
-    feature  component  slot  from (s)  held (s)  until
-    steps    radio         4  1.000000  0.000000  the damage
+    feature  component  slot  times  first (s)  held (s)  until
+    steps    radio         4      1   1.000000  0.000000  the damage
 
     Requests that ended in an overflow: 0
     Releases with no open request: 0

@@ -4,7 +4,7 @@ import ./clocks { Time }
 import ./ledger { Charge, Ledger }
 import ./meter { Meter }
 import ./requests { Request }
-import ./trace { Header }
+import ./trace { ComponentId, FeatureId, Header, Slot }
 import ./units { milliamp_hours, percent, picocoulombs, seconds }
 
 data Row { name: Str, charge: Charge }
@@ -43,47 +43,57 @@ fn charge_table(header: Header, ledger: Ledger) -> Text {
   unicode.format_table(cells, [:right, :left, :right, :right, :right])
 }
 
-// A request that we didn't see released, how far we followed it, and what stopped us.
-data Unreleased { request: Request, until: Time, ending: Str }
+// Requests that weren't released share a row if only their times differ, since a feature that
+// leaks one every second would otherwise fill the report.
+data Kind { feature: FeatureId, component: ComponentId, slot: Slot, ending: Text }
+data Tally { count: Int = 0, first: Time, held: Time = 0 }
+type Unreleased { tallies: Map<Kind, Tally> = Map() }
 
-// The request that was held longest is first.
-fn request_table(header: Header, requests: [Unreleased]) -> Text {
-  var cells: List<List<Text>> = [["feature", "component", "slot", "from (s)", "held (s)", "until"]]
-  for item in requests.sorted_by(item => item.request.since - item.until) {
-    request = item.request
+// Add the requests in the order that they ended.
+fn Unreleased.add(edit self, request: Request, until: Time, ending: Str) {
+  kind = Kind { feature: request.feature, component: request.component, slot: request.slot, ending }
+  edit tally = @tallies.get_or_insert(kind, Tally { first: request.since })
+  tally.count += 1
+  tally.held += until - request.since
+}
+
+// The row that was held longest is first.
+fn Unreleased.rows(self, header: Header) -> Text {
+  if @tallies.is_empty() { return "" }
+  var cells: List<List<Text>> = [
+    ["feature", "component", "slot", "times", "first (s)", "held (s)", "until"],
+  ]
+
+  for entry in @tallies.entry_list().sorted_by(entry => -entry.value.held) {
+    (kind, tally) = (entry.key, entry.value)
     cells.push([
-      header.features[request.feature],
-      header.components[request.component].name,
-      "{request.slot}",
-      seconds(request.since),
-      seconds(item.until - request.since),
-      item.ending,
+      header.features[kind.feature],
+      header.components[kind.component].name,
+      "{kind.slot}",
+      "{tally.count}",
+      seconds(tally.first),
+      seconds(tally.held),
+      kind.ending,
     ])
   }
 
-  unicode.format_table(cells, [:left, :left, :right, :right, :right, :left])
+  unicode.format_table(cells, [:left, :left, :right, :right, :right, :right, :left])
 }
 
 fn request_sections(header: Header, meter: Meter) -> Text {
-  leaks = meter.requests.leaks.map(leak => {
-    Unreleased { request: leak.request, until: leak.until, ending: leak.reason.description }
-  })
-
-  var text = "Requests never released: {leaks.size}\n"
-  if not leaks.is_empty() { text.add(request_table(header, leaks)) }
-
-  // The end record leaves none open, so these are only in a damaged trace.
-  open = meter.requests.open.map(request => {
-    Unreleased { request, until: meter.now, ending: "the damage" }
-  })
-
-  if not open.is_empty() {
-    text.add(
-      "\nRequests open where the trace breaks off: {open.size}\n{request_table(header, open)}"
-    )
+  requests = meter.requests
+  var leaked = Unreleased {}
+  for leak in requests.leaks {
+    leaked.add(leak.request, leak.until, leak.reason.description)
   }
 
-  text
+  text = "Requests never released: {requests.leaks.size}\n{leaked.rows(header)}"
+  if requests.open.is_empty() { return text }
+
+  // The end record leaves none open, so these are only in a damaged trace.
+  var open = Unreleased {}
+  for request in requests.open { open.add(request, meter.now, "the damage") }
+  "{text}\nRequests open where the trace breaks off: {requests.open.size}\n{open.rows(header)}"
 }
 
 pub fn report(header: Header, meter: Meter, is_damaged: Bool) -> Text {
