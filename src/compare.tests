@@ -52,3 +52,8 @@ test "a header that differs is noticed" {
   OldReader.header.answer_next(Header { ..samples.header(), slow_hz: 32_000 })
   expect compare(samples.every_kind()) is :different(0, _, _)
 }
+
+test "an old reader that refuses a good header, or gives another reason, differs" {
+  OldReader.open.answer_next(Damage { offset: 0, problem: :bad_header })
+  expect compare(each(samples.every_kind(), [])) is :different(0, _, _)
+}

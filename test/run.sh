@@ -18,6 +18,35 @@ expect_text() {
   grep -qF -- "$2" "$1" || { echo "expected '$2' in $1, but got: $(cat "$1")"; exit 1; }
 }
 
+# A month of the demo's watch has ten million events, and goes through every command.
+expect_exit 0 "$PROGRAM" demo month.wpt --hours 744
+expect_exit 0 "$PROGRAM" compare month.wpt
+expect_text out 'Both readers give the same 10,495,372 events.'
+test "$("$PROGRAM" events month.wpt | wc -l)" -eq 10495372
+"$PROGRAM" stretches month.wpt | tail -n 1 > out
+expect_text out 'radio at 1: weather'
+
+expect_exit 0 "$PROGRAM" report month.wpt
+expect_text out '1  weather'
+expect_text out 'Requests never released: 1'
+
+# The picocoulombs of the nine printed rows add up to the printed total.
+sum=0
+for charge in $(sed -n 4,12p out | awk '{ print $(NF - 2) }' | tr -d ,); do
+  sum=$((sum + charge))
+done
+test "$sum" -eq "$(awk '$1 == "total" { print $2 }' out | tr -d ,)"
+
+head -c 100000 month.wpt > cut.wpt
+expect_exit 1 "$PROGRAM" report cut.wpt
+expect_text out 'The trace is damaged'
+expect_text err 'the trace is cut short'
+
+if [ -c /dev/full ]; then
+  expect_exit 3 sh -c '"$0" report cut.wpt > /dev/full' "$PROGRAM"
+  expect_text err 'the output is incomplete'
+fi
+
 echo 'some text' > text
 expect_exit 1 "$PROGRAM" compare text
 expect_text err "this isn't a watch power trace"
