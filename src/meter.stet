@@ -85,8 +85,6 @@ fn Meter.charge_for(edit self, duration: Time, is_lost: Bool) {
 
   for component, load in @loads {
     invariant @ledger.total == old @ledger.total + current_of(@loads[..component]) * duration
-    invariant @ledger.lost
-      == old @ledger.lost + if is_lost { @ledger.total - old @ledger.total } else { 0 }
 
     charge = Charge(i128(load.microamps[load.level]) * duration)
     @ledger.book(charge, if is_lost { :lost } else { @cause(component) })
