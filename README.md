@@ -42,7 +42,7 @@ These hold whenever the code returns an answer.
 
 ## What's only tested
 - That bytes are read as FORMAT.md says, and as the C reader reads them: on generated traces, and on every cut and every one-byte change of a sample.
-- Which clock a record's ticks belong to, which level a component is at, that shares are equal, and what goes to idle. A model of the watch checks these, from the C writer's calls to the ledger.
+- Which clock is in use, which level a component is at, that shares are equal, what goes to idle, and that each event reaches the proved parts. A model of the watch checks these, from the C writer's calls to the ledger.
 - Requests whose slot was reused, the stretches, the names on the rows, and all printing.
 - All of the C code. It runs in a sandbox with no files and no network.
 

@@ -54,6 +54,18 @@ pub fn Clocks.place(edit self, record: Record) -> Event {
   claim if succeeds { result.at >= old @now and result.until == @now }
   claim if succeeds { result.change == record.change }
 
+  // The record's ticks count before the event, and an overflow's own ticks count within it.
+  spec fast = (old @fast_ticks) + if old @is_running { record.ticks } else { 0 }
+  spec slow = (old @slow_ticks) + if old @is_running { 0 } else { record.ticks }
+  claim if succeeds { is_time_of(result.at, fast, @fast_hz, slow, @slow_hz) }
+  claim if succeeds {
+    if record.change is :overflow(lost) {
+      @fast_ticks == fast + lost.fast_ticks and @slow_ticks == slow + lost.slow_ticks
+    } else {
+      @fast_ticks == fast and @slow_ticks == slow
+    }
+  }
+
   if @is_running { @advance(record.ticks, 0) } else { @advance(0, record.ticks) }
   at = @now
   match record.change {
