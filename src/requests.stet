@@ -18,8 +18,13 @@ pub type Requests {
   pub readonly stray_releases: Int = 0,  // Their slots had no open request.
   pub readonly ended_in_overflow: Int = 0,
 }
+  claim @open.all_distinct(request => request.slot)
 
-pub fn Requests.new() -> Requests { Requests {} }
+pub fn Requests.new() -> Requests {
+  claim result.open.is_empty() and result.leaks.is_empty()
+
+  Requests {}
+}
 
 // Whether the request stops counting at this change, in FORMAT.md's words.
 pub spec fn is_ended_by(request: Request, change: Change) -> Bool {
@@ -44,10 +49,30 @@ pub fn Requests.apply(edit self, event: Event) {
         or ((old @open).has(request) and not is_ended_by(request, event.change)))
   }
 
+  // Those that stay open keep their order, and a new one comes last.
+  spec kept = (old @open).filter(request => not is_ended_by(request, event.change))
+  claim kept.is_prefix_of(@open)
+
   // Neither a release nor an overflow blames anyone, and the trace's end blames all that's open.
   claim if event.change is not :acquire(_, _, _) | :end { @leaks == old @leaks }
   claim if event.change is :end {
-    @leaks.map(leak => leak.request) == (old @leaks).map(leak => leak.request) + old @open
+    @leaks
+      == old @leaks
+        + (old @open).map(request => Leak { request, until: event.at, reason: :trace_ended })
+  }
+
+  // An acquire blames the request that was open in its slot, however young, and no other.
+  claim if event.change is :acquire(slot, _, _) {
+    every request in old @open {
+      if request.slot == slot {
+        @leaks == old @leaks + [Leak { request, until: event.at, reason: :slot_reused }]
+      }
+    }
+  }
+
+  claim if event.change is :acquire(slot, _, _)
+      and (old @open).all(request => request.slot != slot) {
+    @leaks == old @leaks
   }
 
   open_before = @open.size

@@ -36,6 +36,17 @@ test "a request is never released if its slot is reused, or the trace ends" {
   ]
 }
 
+test "a slot that's reused in the same microsecond still shows a request never released" {
+  var requests = Requests()
+  for _ in 0..3 {
+    requests.apply(Event { at: 7, until: 7, change: :acquire(5, 0, 1) })
+  }
+
+  request = Request { slot: 5, feature: 0, component: 1, since: 7 }
+  expect requests.leaks == List.filled(2, Leak { request, until: 7, reason: :slot_reused })
+  expect requests.open == [request]
+}
+
 test "a request that ended in an overflow isn't blamed, and one that was kept keeps its start" {
   requests = after([:acquire(0, 0, 0), :acquire(63, 1, 0), overflow_keeping(1 << 63), :end])
   expect requests.ended_in_overflow == 1
