@@ -1,9 +1,19 @@
+import random
+import ./generated
 import ./old_reader { OldReader }
 import ./samples { Script, Step }
 import ./trace { Header, Record }
 
 test "the readers agree on whatever the writer writes" (script: Script) {
   expect compare(script.trace()) is :same(_, none)
+}
+
+test "the readers agree on a watch of any size, whole, cut or with a byte changed" (seed: u64) {
+  var bytes = generated.recording(seed).trace(), rng = random.new(seed)
+  expect compare(bytes) is :same(_, none)
+  expect compare(bytes[..rng.below(bytes.size)]) is :same(_, some(_))
+  bytes[rng.below(bytes.size)] = u8(rng.below(256))
+  expect compare(bytes) is :same(_, _)
 }
 
 test "the readers agree on a trace of several batches" {

@@ -18,17 +18,25 @@ pub fn header() -> Header {
 // The wait comes before the action, and is in ticks of whichever clock is in use.
 pub data Step { wait: u32, action: Action }
 
+// A watch, and all that its firmware asked of the writer.
+pub data Recording { header: Header, steps: List<Step>, buffer_size: u16 }
+
 // Runs the steps through the C writer, and finishes the trace.
-pub fn write(steps: [Step], buffer_size: u16 = 60_000) -> List<u8> {
-  var calls = List<Call>(), counter: u32 = 0
-  for step in steps {
-    counter = counter +% step.wait
-    calls.push(Call { fast: counter, slow: counter, action: step.action })
+pub fn Recording.trace(self) -> List<u8> {
+  var calls = List<Call>(), fast: u32 = 0, slow: u32 = 0, is_running = false
+  for step in @steps {
+    if is_running { fast = fast +% step.wait } else { slow = slow +% step.wait }
+    if step.action is :set_level(0, level) { is_running = level > 0 }
+    calls.push(Call { fast, slow, action: step.action })
   }
 
-  calls.push(Call { fast: counter, slow: counter, action: :finish })
-  var writer = Writer.open(header(), buffer_size)
+  calls.push(Call { fast, slow, action: :finish })
+  var writer = Writer.open(@header, @buffer_size)
   writer.run(calls)
+}
+
+pub fn write(steps: [Step], buffer_size: u16 = 60_000) -> List<u8> {
+  Recording { header: header(), steps, buffer_size }.trace()
 }
 
 // Generated steps use few values, so that requests often overlap and slots are used again.

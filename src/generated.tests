@@ -1,0 +1,83 @@
+// Random watches that reach all of the format's components, features, slots, rates and currents.
+// They come from a seed, since a test's own inputs are mostly too small for that.
+import random { Rng }
+import ./old_writer { Action }
+import ./samples { Recording, Step }
+import ./trace { Component, Header }
+
+const max_u32 = 0xffff_ffff
+
+// Each limit comes up a quarter of the time.
+fn count(edit rng: Rng, least: Int, most: Int) -> Int {
+  [least, most, rng.between(least, most), rng.between(least, most)][rng.below(4)]
+}
+
+// Every number of bits is as likely as any other.
+fn amount(edit rng: Rng, least: Int) -> u32 {
+  bits = rng.between(1, 32)
+  u32(count(edit rng, least, (1 << bits) - 1))
+}
+
+// Names differ, and their alphabetical order isn't the header's.
+fn name(edit rng: Rng, id: Int) -> Text {
+  letter = Char(u8(rng.between('a', 'z')))
+  "{letter}{id}".pad_end(count(edit rng, 2, 31), '~')
+}
+
+fn header(edit rng: Rng) -> Header {
+  var components = List<Component>(), features = List<Text>()
+  for id in 0..count(edit rng, 1, 16) {
+    var microamps = [u32(0); 4]
+    for edit current in microamps { current = amount(edit rng, 0) }
+    components.push(Component { name: name(edit rng, id), microamps })
+  }
+
+  feature_count = if rng.below(16) == 0 { 0 } else { count(edit rng, 1, 64) }
+  for id in 0..feature_count { features.push(name(edit rng, id)) }
+
+  fast_hz = amount(edit rng, 1)
+  Header { fast_hz, slow_hz: amount(edit rng, 1), components, features }
+}
+
+pub fn recording(seed: u64) -> Recording {
+  var rng = random.new(seed)
+  watch = header(edit rng)
+  slots = count(edit rng, 1, 64)
+  favorite = rng.below(watch.components.size)  // Many features share this one.
+
+  var steps = List<Step>(), unlogged = 0
+  for _ in 0..rng.below(200) {
+    component = if rng.chance(0.3) { favorite } else { rng.below(watch.components.size) }
+    action: Action = match rng.below(12) {
+      0..=4 if watch.features.size > 0 =>
+        :acquire(rng.below(slots), rng.below(watch.features.size), component)
+      5 => :release(rng.below(slots))
+      6 => :tick
+      7 => :flush
+      8 => :set_level(0, rng.below(2))
+      else => :set_level(component, rng.below(4))
+    }
+
+    // The firmware never lets a counter lap between two records, and a flush isn't one.
+    wait = min(Int(amount(edit rng, 0)), max_u32 - unlogged)
+    unlogged = if action is :flush { unlogged + wait } else { 0 }
+    steps.push(Step { wait: u32(wait), action })
+  }
+
+  buffer_size = if rng.chance(0.25) { 60_000 } else { rng.below(120) }
+  Recording { header: watch, steps, buffer_size: u16(buffer_size) }
+}
+
+test "the first hundred seeds use every component, feature and slot" {
+  var components = Set<Int>(), features = Set<Int>(), slots = Set<Int>()
+  for seed in 0..100 {
+    for step in recording(u64(seed)).steps {
+      :acquire(slot, feature, component) = step.action else continue
+      slots.add(slot)
+      features.add(feature)
+      components.add(component)
+    }
+  }
+
+  expect (components.size, features.size, slots.size) == (16, 64, 64)
+}

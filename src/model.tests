@@ -1,0 +1,101 @@
+// A model that follows the watch itself, by README.md and FORMAT.md. It never sees the bytes, and
+// shares no code with the program.
+import ./samples { Recording, Step }
+import ./trace { Header }
+
+pub data ModelRequest { slot: Int, feature: Int, component: Int, is_logged: Bool }
+
+pub data Model {
+  header: Header,
+  buffer_size: Int,
+  buffered: Int = 0,
+  levels: List<Int>,
+  requests: List<ModelRequest> = [],
+  fast_ticks: Int = 0,
+  slow_ticks: Int = 0,
+  unlogged_ticks: Int = 0,
+  now: Int = 0,
+  lost_current: Int? = none,  // This is set during an overflow.
+  lost_time: Int = 0,
+  accounts: Map<Text, i128> = Map(),
+}
+
+pub fn Model.of(recording: Recording) -> Model {
+  levels = recording.header.components.map(_ => 0)
+  var model = Model { header: recording.header, buffer_size: recording.buffer_size, levels }
+  for step in recording.steps { model.take_step(step) }
+  model.flush()
+  model.charge()
+  model
+}
+
+// The payer is a feature's name, or "idle", "unrequested" or "lost".
+pub fn Model.charge_of(self, payer: Str) -> i128 { @accounts.get(payer) else 0 }
+
+fn Model.current(self, component: Int) -> Int {
+  @header.components[component].microamps[@levels[component]]
+}
+
+fn Model.whole_current(self) -> Int {
+  List.filled_by(@levels.size, component => @current(component)).sum()
+}
+
+fn Model.charge(edit self) {
+  (fast_hz, slow_hz) = (i128(@header.fast_hz), i128(@header.slow_hz))
+  now = Int((@fast_ticks * slow_hz + @slow_ticks * fast_hz) * 1_000_000 / (fast_hz * slow_hz))
+  time = now - @now
+  @now = now
+  @unlogged_ticks = 0
+  if @lost_current is some(current) {
+    @accounts.get_or_insert("lost", 0) += i128(current) * time
+    @lost_time += time
+    return
+  }
+
+  for component, level in @levels {
+    var payers = List<Text>()
+    for request in @requests {
+      if request.component == component { payers.push_unique(@header.features[request.feature]) }
+    }
+
+    if payers.is_empty() { payers = ["unrequested"] }
+    if level == 0 { payers = ["idle"] }
+    var left = i128(@current(component)) * time
+    for place, payer in payers {
+      sharing = payers.size - place
+      share = (left + sharing - 1) / sharing
+      @accounts.get_or_insert(payer, 0) += share
+      left -= share
+    }
+  }
+}
+
+fn Model.flush(edit self) {
+  @buffered = 0
+  if @lost_current is none { return }
+  @charge()
+  @lost_current = none
+  @requests.sort_by(request => if request.is_logged { -1 } else { request.slot })
+  for edit request in @requests { request.is_logged = true }
+}
+
+fn Model.take_step(edit self, step: Step) {
+  if @levels[0] == 0 { @slow_ticks += step.wait } else { @fast_ticks += step.wait }
+  @unlogged_ticks += step.wait
+  if step.action is :flush { return @flush() }
+
+  fields = if step.action is :acquire(_, _, _) { 2 } else { 0 }
+  @buffered += 1 + @unlogged_ticks.to_radix(2, 1).size.ceil_div(7) + fields
+  @charge()
+  if @buffered > @buffer_size and @lost_current is none { @lost_current = @whole_current() }
+
+  match step.action {
+    :set_level(component, level) => @levels[component] = level
+    :acquire(slot, feature, component) => {
+      @requests.retain(request => request.slot != slot)
+      @requests.push(ModelRequest { slot, feature, component, is_logged: @lost_current is none })
+    }
+    :release(slot) => @requests.retain(request => request.slot != slot)
+    else => {}
+  }
+}
