@@ -64,9 +64,9 @@ fn expect_agreement(recording: Recording) {
   expect ledger.lost == expected.charge_of("lost")
   expect meter.now == expected.now and meter.lost_time == expected.lost_time
 
-  never_released = meter.requests.leaks.filter(leak => leak.reason is :trace_ended)
-  expect never_released.map(leak => (Int(leak.request.slot), Int(leak.request.feature)))
-    == expected.requests.map(request => (request.slot, request.feature))
+  expect meter.requests.leaks == expected.leaks
+  expect meter.requests.stray_releases == expected.stray_releases
+  expect meter.requests.ended_in_overflow == expected.ended_in_overflow
 }
 
 test "from the firmware's calls to the ledger, it agrees with the model" (script: Script) {

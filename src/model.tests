@@ -1,9 +1,15 @@
 // A model that follows the watch itself, by README.md and FORMAT.md. It never sees the bytes, and
 // shares no code with the program.
+import ./requests { Leak, LeakReason, Request }
 import ./samples { Recording, Step }
 import ./trace { Header }
 
-pub data ModelRequest { slot: Int, feature: Int, component: Int, is_logged: Bool }
+pub data ModelRequest { slot: Int, feature: Int, component: Int, since: Int, is_logged: Bool }
+
+fn ModelRequest.leak(self, until: Int, reason: LeakReason) -> Leak {
+  request = Request { slot: @slot, feature: @feature, component: @component, since: @since }
+  Leak { request, until, reason }
+}
 
 pub data Model {
   header: Header,
@@ -18,6 +24,9 @@ pub data Model {
   lost_current: Int? = none,  // This is set during an overflow.
   lost_time: Int = 0,
   accounts: Map<Text, i128> = Map(),
+  leaks: List<Leak> = [],
+  stray_releases: Int = 0,
+  ended_in_overflow: Int = 0,
 }
 
 pub fn Model.of(recording: Recording) -> Model {
@@ -26,6 +35,7 @@ pub fn Model.of(recording: Recording) -> Model {
   for step in recording.steps { model.take_step(step) }
   model.flush()
   model.charge()
+  for request in model.requests { model.leaks.push(request.leak(model.now, :trace_ended)) }
   model
 }
 
@@ -76,7 +86,17 @@ fn Model.flush(edit self) {
   @charge()
   @lost_current = none
   @requests.sort_by(request => if request.is_logged { -1 } else { request.slot })
-  for edit request in @requests { request.is_logged = true }
+  for edit request in @requests {
+    if not request.is_logged { request.since = @now }
+    request.is_logged = true
+  }
+}
+
+// Returns the request that was in the slot.
+fn Model.empty_slot(edit self, slot: Int) -> ModelRequest? {
+  request = @requests.remove(try @requests.find_where(open => open.slot == slot))
+  if @lost_current is not none and request.is_logged { @ended_in_overflow += 1 }
+  request
 }
 
 fn Model.take_step(edit self, step: Step) {
@@ -89,13 +109,17 @@ fn Model.take_step(edit self, step: Step) {
   @charge()
   if @buffered > @buffer_size and @lost_current is none { @lost_current = @whole_current() }
 
+  is_logged = @lost_current is none
   match step.action {
     :set_level(component, level) => @levels[component] = level
     :acquire(slot, feature, component) => {
-      @requests.retain(request => request.slot != slot)
-      @requests.push(ModelRequest { slot, feature, component, is_logged: @lost_current is none })
+      if @empty_slot(slot) is some(earlier) and is_logged {
+        @leaks.push(earlier.leak(@now, :slot_reused))
+      }
+
+      @requests.push(ModelRequest { slot, feature, component, since: @now, is_logged })
     }
-    :release(slot) => @requests.retain(request => request.slot != slot)
+    :release(slot) => if @empty_slot(slot) is none and is_logged { @stray_releases += 1 }
     else => {}
   }
 }
