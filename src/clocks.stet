@@ -1,7 +1,7 @@
 // Joins the watch's two clocks into one time.
 must not panic
 
-import ./trace { Change, Header, Number, Rate, Record }
+import ./trace { Change, Header, Number, Rate, Record, level_set_by }
 
 // Microseconds since the trace began.
 pub type Time = Int where it >= 0
@@ -23,6 +23,13 @@ spec fn is_time_of(time: Int, fast: Int, fast_hz: Int, slow: Int, slow_hz: Int) 
     < (time + 1) * fast_hz * slow_hz
 }
 
+spec fn can_count(fast: Int, fast_hz: Int, slow: Int, slow_hz: Int) -> Bool {
+  limit = 1 << 63
+  fast < limit
+    and slow < limit
+    and 1_000_000 * (fast * slow_hz + slow * fast_hz) < limit * fast_hz * slow_hz
+}
+
 // The time always comes from the total ticks of each clock, so rounding never builds up.
 pub type Clocks {
   fast_hz: Rate,
@@ -35,6 +42,9 @@ pub type Clocks {
   claim is_time_of(@now, @fast_ticks, @fast_hz, @slow_ticks, @slow_hz)
 
 pub fn Clocks.new(header: Header) -> Clocks {
+  claim result.fast_hz == header.fast_hz and result.slow_hz == header.slow_hz
+  claim result.fast_ticks == 0 and result.slow_ticks == 0 and not result.is_running
+
   Clocks { fast_hz: header.fast_hz, slow_hz: header.slow_hz }
 }
 
@@ -65,6 +75,19 @@ pub fn Clocks.place(edit self, record: Record) -> Event {
       @fast_ticks == fast and @slow_ticks == slow
     }
   }
+
+  // A record is only refused if an Int can't hold the ticks of a clock, or the time.
+  spec all_fast = fast + if record.change is :overflow(lost) { lost.fast_ticks } else { 0 }
+  spec all_slow = slow + if record.change is :overflow(lost) { lost.slow_ticks } else { 0 }
+  claim if fails { not can_count(all_fast, @fast_hz, all_slow, @slow_hz) }
+
+  // The fast clock is in use while component 0 is above level 0, and the rates never change.
+  claim if succeeds {
+    @is_running
+      == if level_set_by(record.change, 0) is some(level) { level > 0 } else { old @is_running }
+  }
+
+  claim @fast_hz == old @fast_hz and @slow_hz == old @slow_hz
 
   if @is_running { @advance(record.ticks, 0) } else { @advance(0, record.ticks) }
   at = @now

@@ -46,3 +46,9 @@ test "a time that can't be counted is refused" {
   _ = clocks.time_after(Int.max_value(), :tick)
   expect clocks.time_after(1, :tick) fails TooLong {}
 }
+
+test "the slow clock's ticks can run out before the time does" {
+  var clocks = Clocks(Header { ..samples.header(), slow_hz: 2_000_000 })
+  expect clocks.time_after(Int.max_value(), :tick) == Int.max_value() / 2
+  expect clocks.time_after(1, :tick) fails TooLong {}
+}

@@ -2,7 +2,7 @@
 import ./clocks { Event, Time }
 import ./ledger { Cause, Charge, Ledger }
 import ./requests { Requests, is_begun_by, is_ended_by }
-import ./trace { ComponentId, Header, Level }
+import ./trace { ComponentId, Header, Level, level_set_by }
 
 // One component, and the level that it was last known to be at.
 pub data Load { microamps: [u32; 4], level: Level = trace.resting }
@@ -16,6 +16,13 @@ pub type Meter {
 } where loads.size <= trace.max_components
 
 pub fn Meter.new(header: Header) -> Meter {
+  claim result.now == 0 and result.lost_time == 0 and result.ledger.total == 0
+  claim result.requests.open.is_empty() and result.requests.leaks.is_empty()
+  claim result.loads.size == header.components.size
+  claim every component, load in result.loads {
+    load.level == 0 and load.microamps == header.components[component].microamps
+  }
+
   loads = header.components.map(component => Load { microamps: component.microamps })
   Meter { loads, ledger: Ledger(header.features.size) }
 }
@@ -58,6 +65,13 @@ pub fn Meter.apply(edit self, event: Event) {
   // All of an overflow's time is marked lost, with all of its charge, and nothing else is.
   claim @lost_time == old @lost_time + (event.until - event.at)
   claim @ledger.lost == old @ledger.lost + current_of(old @loads) * (event.until - event.at)
+
+  // A component keeps its currents, and its level until a change gives it another.
+  claim @loads.size == old @loads.size
+  claim every component, load in old @loads {
+    @loads[component].microamps == load.microamps
+      and @loads[component].level == (level_set_by(event.change, component) else load.level)
+  }
 
   @charge_for(event.at - @now, is_lost: false)
   match event.change {

@@ -39,6 +39,15 @@ pub type Change =
   | overflow(Overflow)
   | end
 
+// The level that a change gives a component, if it gives it one, in FORMAT.md's words.
+pub spec fn level_set_by(change: Change, component: ComponentId) -> Int? {
+  match change {
+    :level(changed, level) if changed == component => level
+    :overflow(overflow) => (overflow.levels >> (2 * component)) % 4
+    else => none
+  }
+}
+
 // Whether the header lists every component and feature that the change names.
 pub fn Header.lists(self, change: Change) -> Bool {
   match change {
