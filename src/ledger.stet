@@ -28,7 +28,20 @@ pub fn Ledger.new(feature_count: Size) -> Ledger {
   Ledger { features: List.filled(feature_count, Charge(0)) }
 }
 
+// The part of a charge that falls to a feature.
+pub spec fn share_of(feature: Int, charge: Int, holders: [FeatureId]) -> Int {
+  // Nobody else pays, and no holder is a whole unit from an equal share, either way.
+  claim if holders.all(holder => holder != feature) { result == 0 }
+  claim if holders.any(holder => holder == feature) {
+    charge - holders.size < result * holders.size < charge + holders.size
+  }
+
+  place = holders.find_where(holder => holder == feature) else return 0
+  charge / holders.size + if place < charge % holders.size { 1 } else { 0 }
+}
+
 pub fn Ledger.book(edit self, charge: Charge, cause: Cause) {
+  proved require if cause is :held(holders) { holders.all_distinct(holder => holder) }
   claim @total == old @total + charge
   claim @idle == old @idle + if cause is :idle { charge } else { 0 }
   claim @unrequested == old @unrequested + if cause is :unrequested { charge } else { 0 }
@@ -37,6 +50,12 @@ pub fn Ledger.book(edit self, charge: Charge, cause: Cause) {
   claim every feature in 0..@features.size {
     @features[feature] == (old @features)[feature]
       or (cause is :held(holders) and holders.any(holder => holder == feature))
+  }
+
+  claim if cause is :held(holders) {
+    every feature in 0..@features.size {
+      @features[feature] == (old @features)[feature] + share_of(feature, charge, holders)
+    }
   }
 
   match cause {
@@ -51,12 +70,22 @@ pub fn Ledger.book(edit self, charge: Charge, cause: Cause) {
 
 // Gives each holder an equal share. The units left over go one each to the first holders.
 fn divide(charge: Charge, holders: Holders, edit features: List<Charge>) {
+  proved require holders.all_distinct(holder => holder)
   claim features.sum() == (old features).sum() + charge
+  claim features.size == old features.size
+  claim every feature in 0..features.size {
+    features[feature] == (old features)[feature] + share_of(feature, charge, holders)
+  }
 
   share = charge / holders.size
   left_over = charge % holders.size
   for place, holder in holders {
     invariant features.sum() == (old features).sum() + place * share + min(place, left_over)
+    invariant every feature in 0..features.size {
+      is_paid = holders[..place].any(paid => paid == feature)
+      features[feature]
+        == (old features)[feature] + if is_paid { share_of(feature, charge, holders) } else { 0 }
+    }
 
     features[holder] += if place < left_over { share + 1 } else { share }
   }

@@ -1,8 +1,8 @@
 // Estimates the charge that the watch used between events, and decides who is responsible for it.
 import ./clocks { Event, Time }
-import ./ledger { Cause, Charge, Ledger }
-import ./requests { Requests, is_begun_by, is_ended_by }
-import ./trace { ComponentId, Header, Level, level_set_by }
+import ./ledger { Cause, Charge, Ledger, share_of }
+import ./requests { Request, Requests, holders_of, is_begun_by, is_ended_by }
+import ./trace { ComponentId, FeatureId, Header, Level, level_set_by }
 
 // One component, and the level that it was last known to be at.
 pub data Load { microamps: [u32; 4], level: Level = trace.resting }
@@ -29,6 +29,10 @@ pub fn Meter.new(header: Header) -> Meter {
 
 spec fn current_of(loads: [Load]) -> Int { loads.sum(load => load.microamps[load.level]) }
 
+spec fn resting_current_of(loads: [Load]) -> Int {
+  loads.sum(load => if load.level == 0 { Int(load.microamps[0]) } else { 0 })
+}
+
 spec fn holds_something_on(feature: Int, requests: Requests, loads: [Load]) -> Bool {
   any request in requests.open {
     request.feature == feature
@@ -37,8 +41,34 @@ spec fn holds_something_on(feature: Int, requests: Requests, loads: [Load]) -> B
   }
 }
 
+// What a feature owes over a time in which nothing changes: its share of each component that's on.
+spec fn owed(feature: Int, open: [Request], loads: [Load], duration: Int) -> Int {
+  load = loads.last() else return 0
+  component = loads.size - 1
+  share = share_of(feature, load.microamps[load.level] * duration, holders_of(open, component))
+  owed(feature, open, loads[..component], duration) + if load.level > 0 { share } else { 0 }
+}
+
+// Only for claims, which can't call a method that edits.
+fn requests_after(take requests: Requests, event: Event) -> Requests {
+  requests.apply(event)
+  requests
+}
+
+// README.md's table of who is responsible for a component, outside an overflow.
+pub spec fn is_cause_of(cause: Cause, level: Int, holders: [FeatureId]) -> Bool {
+  match cause {
+    :idle => level == 0
+    :unrequested => level > 0 and holders.size == 0
+    :held(named) => level > 0 and named == holders
+    :lost => false
+  }
+}
+
 // Who is responsible for what the component is drawing now.
 pub fn Meter.cause(self, component: ComponentId) -> Cause {
+  claim is_cause_of(result, @loads[component].level, holders_of(@requests.open, component))
+
   if @loads[component].level == trace.resting { return :idle }
   holders = @requests.holders(component)
   if holders.is_empty() { :unrequested } else { :held(holders) }
@@ -57,6 +87,17 @@ pub fn Meter.apply(edit self, event: Event) {
       or holds_something_on(feature, old @requests, old @loads)
   }
 
+  // A feature pays exactly its share of each component that it holds, and none of an overflow.
+  claim every feature in 0..@ledger.features.size {
+    @ledger.features[feature]
+      == (old @ledger.features)[feature]
+        + owed(feature, old @requests.open, old @loads, event.at - old @now)
+  }
+
+  claim @ledger.idle == old @ledger.idle + resting_current_of(old @loads) * (event.at - old @now)
+
+  // Every event reaches the requests, so all that's claimed of them holds here too.
+  claim @requests == requests_after(old @requests, event)
   claim every request in @requests.open {
     is_begun_by(request, event)
       or ((old @requests.open).has(request) and not is_ended_by(request, event.change))
@@ -91,14 +132,30 @@ pub fn Meter.apply(edit self, event: Event) {
 fn Meter.charge_for(edit self, duration: Time, is_lost: Bool) {
   claim @ledger.total == old @ledger.total + current_of(@loads) * duration
   claim @ledger.lost == old @ledger.lost + if is_lost { current_of(@loads) * duration } else { 0 }
+  claim @ledger.idle
+    == old @ledger.idle + if is_lost { 0 } else { resting_current_of(@loads) * duration }
   claim @ledger.features.size == old @ledger.features.size
   claim every feature in 0..@ledger.features.size {
     @ledger.features[feature] == (old @ledger.features)[feature]
       or (not is_lost and holds_something_on(feature, @requests, @loads))
   }
 
+  claim every feature in 0..@ledger.features.size {
+    @ledger.features[feature]
+      == (old @ledger.features)[feature]
+        + if is_lost { 0 } else { owed(feature, @requests.open, @loads, duration) }
+  }
+
   for component, load in @loads {
     invariant @ledger.total == old @ledger.total + current_of(@loads[..component]) * duration
+    invariant @ledger.idle
+      == old @ledger.idle
+        + if is_lost { 0 } else { resting_current_of(@loads[..component]) * duration }
+    invariant every feature in 0..@ledger.features.size {
+      @ledger.features[feature]
+        == (old @ledger.features)[feature]
+          + if is_lost { 0 } else { owed(feature, @requests.open, @loads[..component], duration) }
+    }
 
     charge = Charge(i128(load.microamps[load.level]) * duration)
     @ledger.book(charge, if is_lost { :lost } else { @cause(component) })

@@ -102,14 +102,30 @@ pub fn Requests.apply(edit self, event: Event) {
 }
 
 // The features that have a request open for the component, once each, and the oldest first.
+pub spec fn holders_of(open: [Request], component: Int) -> [FeatureId] {
+  claim result.all_distinct(holder => holder)
+  claim every feature: FeatureId {
+    result.has(feature)
+      == open.any(request => request.feature == feature and request.component == component)
+  }
+
+  newest = open.last() else return []
+  earlier = holders_of(open[..open.size - 1], component)
+  is_new = newest.component == component and not earlier.has(newest.feature)
+  if is_new { earlier + [newest.feature] } else { earlier }
+}
+
 pub fn Requests.holders(self, component: ComponentId) -> List<FeatureId> {
+  claim result == holders_of(@open, component)
   claim every feature: FeatureId {
     result.has(feature)
       == @open.any(request => request.feature == feature and request.component == component)
   }
 
   var holders = List<FeatureId>()
-  for request in @open {
+  for place, request in @open {
+    invariant holders == holders_of(@open[..place], component)
+
     if request.component == component { holders.push_unique(request.feature) }
   }
 
