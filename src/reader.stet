@@ -121,8 +121,11 @@ pub fn Reader.next(edit self) -> Reading {
     return :damaged(Damage { offset, problem: :extra_bytes })
   }
 
-  record = @input.record(offset) catch problem { return :damaged(Damage { offset, problem }) }
+  // Only a good record moves the reader on, so it can't resume in the middle of a damaged one.
+  var input = @input
+  record = input.record(offset) catch problem { return :damaged(Damage { offset, problem }) }
   if not @header.lists(record.change) { return :damaged(Damage { offset, problem: :unlisted }) }
+  @input = input
   @has_ended = record.change is :end
   :record(record)
 }

@@ -1,3 +1,4 @@
+import ./old_reader { Decoder }
 import ./samples { BadHeader, BadRecord }
 
 fn read_all(bytes: [u8]) -> List<Reading> {
@@ -23,6 +24,14 @@ test "a bad header is refused" {
 test "a bad record is reported with its place" {
   bad = each(BadRecord.all)
   expect read_all(bad.trace()) == [:damaged(bad.damage())]
+}
+
+test "a reader that's asked again stays at the damage, as the old one does" {
+  bytes = concat([each(BadRecord.all).trace(), [0xc1]])
+  var reader = Reader.open(bytes), decoder = Decoder.open(bytes)
+  damage = decoder.read(1)[0]
+  expect damage is :damaged(_)
+  for _ in 0..3 { expect reader.next() == damage }
 }
 
 test "nothing may follow the end" {
