@@ -1,6 +1,10 @@
 // Reads a trace's bytes, in place of the older C reader.
 must not panic
 
+import ./framing {
+  after_bytes, after_entries, after_header, after_number, after_overflow, after_record, is_whole,
+  runs_to_end,
+}
 import ./trace {
   Change, Component, ComponentId, Damage, FeatureId, Header, Level, Number, Overflow, Problem, Rate,
   Reading, Record, Slot,
@@ -25,8 +29,12 @@ fn Input.le32(edit self) -> u32 { @bytes(4).load_le32(0) }
 fn Input.le64(edit self) -> u64 { @bytes(8).load_le64(0) }
 
 fn Input.number(edit self) -> Number {
+  claim if succeeds { after_number(old @rest) == @rest }
+
   var number: u64 = 0
   for place in 0..max_number_size {
+    invariant after_number(@rest) == after_number(old @rest)
+
     byte = @byte()
     number |= u64(byte & 0x7f) << (7 * place)
     if byte < 0x80 { return Int(number) }
@@ -42,8 +50,14 @@ fn Input.count(edit self, least: u8, most: u8) -> u8 {
 }
 
 fn Input.name(edit self) -> Text {
+  claim if succeeds {
+    (old @rest).size > 0 and after_bytes(old @rest, 1 + (old @rest)[0]) == @rest
+  }
+
   var name = ""
-  for _ in 0..@count(1, max_name_size) {
+  for place in 0..@count(1, max_name_size) {
+    invariant after_bytes(old @rest, 1 + place) == @rest
+
     byte = @byte()
     if byte is not '!'..='~' { fail Problem.bad_header }
     name.push(byte)
@@ -53,24 +67,42 @@ fn Input.name(edit self) -> Text {
 }
 
 fn Input.header(edit self) -> Header {
+  claim if succeeds { after_header(old @rest) == @rest }
+
   @rest = @rest.strip_prefix(magic) else fail Problem.not_a_trace
   fast_hz = Rate.of(@le32()) else fail Problem.bad_header
   slow_hz = Rate.of(@le32()) else fail Problem.bad_header
 
   var components = List<Component>(), features = List<Text>()
-  for _ in 0..@count(1, trace.max_components) {
+  spec component_list = @rest
+  for done in 0..@count(1, trace.max_components) {
+    invariant after_entries(component_list[1..], done, 16) == @rest
+
     name = @name()
     var microamps = [u32(0); 4]
-    for edit current in microamps { current = @le32() }
+    spec currents = @rest
+    for level, edit current in microamps {
+      invariant after_bytes(currents, 4 * level) == @rest
+
+      current = @le32()
+    }
+
     components.push(Component { name, microamps })
   }
 
-  for _ in 0..@count(0, trace.max_features) { features.push(@name()) }
+  spec feature_list = @rest
+  for done in 0..@count(0, trace.max_features) {
+    invariant after_entries(feature_list[1..], done, 0) == @rest
+
+    features.push(@name())
+  }
 
   Header { fast_hz, slow_hz, components, features }
 }
 
 fn Input.overflow(edit self) -> Overflow {
+  claim if succeeds { after_overflow(old @rest) == @rest }
+
   fast_ticks = @number()
   slow_ticks = @number()
   dropped = @number()
@@ -96,26 +128,50 @@ fn Input.change(edit self, tag: u8) -> Change {
 }
 
 fn Input.record(edit self, offset: Size) -> Record {
+  claim if succeeds { after_record(old @rest) == @rest }
+  claim if succeeds { (result.change is :end) == ((old @rest)[0] == 0xc1) }
+
   tag = @byte()
   if tag > 0xc2 { fail Problem.bad_tag }
   ticks = @number()
   Record { offset, ticks, change: @change(tag) }
 }
 
-pub type Reader { pub readonly header: Header, size: Size, input: Input, has_ended: Bool = false }
-  claim @input.rest.size <= @size
+pub type Reader {
+  pub readonly header: Header,
+  pub readonly bytes: [u8],
+  input: Input,
+  has_ended: Bool = false,
+}
+  claim @input.rest.size <= @bytes.size
+  claim is_whole(@bytes)
+    == if @has_ended { @input.rest.is_empty() } else { runs_to_end(@input.rest) }
 
 // Reads the header, or fails with its Damage.
 pub fn Reader.open(bytes: [u8]) -> Reader {
+  claim if succeeds {
+    result.bytes == bytes and after_header(bytes) == result.input.rest and not result.has_ended
+  }
+
   var input = Input { rest: bytes }
   header = input.header() catch problem { fail Damage { offset: 0, problem } }
-  Reader { header, size: bytes.size, input }
+  Reader { header, bytes, input }
 }
 
 pub fn Reader.next(edit self) -> Reading {
   claim if result is :record(record) { @header.lists(record.change) }
+  claim @bytes == old @bytes and @header == old @header
 
-  offset = @size - @input.rest.size
+  // A call passes just the record that it returns, and only a whole trace is ever finished.
+  claim if result is :record(record) {
+    after_record(old @input.rest) == @input.rest and @has_ended == (record.change is :end)
+  } else {
+    @input.rest == old @input.rest and @has_ended == old @has_ended
+  }
+
+  claim (result is :finished) == (old @has_ended and is_whole(@bytes))
+
+  offset = @bytes.size - @input.rest.size
   if @has_ended {
     if @input.rest.is_empty() { return :finished }
     return :damaged(Damage { offset, problem: :extra_bytes })

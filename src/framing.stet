@@ -1,0 +1,57 @@
+// Where FORMAT.md says that each part of a trace ends, and so which files hold a whole trace.
+// This is only for claims. Each `after_` function gives the bytes that follow its part, or none if
+// they run out first.
+
+pub spec fn after_bytes(bytes: [u8], size: Int) -> [u8]? {
+  if 0 <= size <= bytes.size { bytes[size..] } else { none }
+}
+
+pub spec fn after_number(bytes: [u8]) -> [u8]? {
+  claim if result is some(rest) { rest.size < bytes.size }
+
+  first = try bytes.first()
+  if first < 0x80 { bytes[1..] } else { after_number(bytes[1..]) }
+}
+
+// An entry of the header is a name, and then `extra` bytes.
+pub spec fn after_entries(bytes: [u8], count: Int, extra: Int) -> [u8]? {
+  if count <= 0 { return bytes }
+  last = try after_entries(bytes, count - 1, extra)
+  after_bytes(last, 1 + (try last.first()) + extra)
+}
+
+pub spec fn after_header(bytes: [u8]) -> [u8]? {
+  components = try after_bytes(bytes, 12)
+  component_count = try components.first()
+  features = try after_entries(components[1..], component_count, 16)
+  feature_count = try features.first()
+  after_entries(features[1..], feature_count, 0)
+}
+
+pub spec fn after_overflow(bytes: [u8]) -> [u8]? {
+  after_bytes(try after_number(try after_number(try after_number(bytes))), 12)
+}
+
+pub spec fn after_record(bytes: [u8]) -> [u8]? {
+  claim if result is some(rest) { rest.size < bytes.size }
+
+  tag = try bytes.first()
+  fields = try after_number(bytes[1..])
+  match tag {
+    0b0100_0000..=0b0111_1111 => after_bytes(fields, 2)
+    0b1100_0010 => after_overflow(fields)
+    else => fields
+  }
+}
+
+// Whether the bytes are complete records, of which the last, and only that, is `end`.
+pub spec fn runs_to_end(records: [u8]) -> Bool {
+  decreases records.size
+
+  rest = after_record(records) else return false
+  if records[0] == 0b1100_0001 { rest.size == 0 } else { runs_to_end(rest) }
+}
+
+pub spec fn is_whole(bytes: [u8]) -> Bool {
+  after_header(bytes) is some(records) and runs_to_end(records)
+}
