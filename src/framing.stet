@@ -55,3 +55,73 @@ pub spec fn runs_to_end(records: [u8]) -> Bool {
 pub spec fn is_whole(bytes: [u8]) -> Bool {
   after_header(bytes) is some(records) and runs_to_end(records)
 }
+
+// No whole trace can be cut, at any byte, so that it's still whole.
+pub proof fn cut_is_never_whole(bytes: [u8], size: Int) {
+  require is_whole(bytes), 0 <= size < bytes.size
+  claim not is_whole(bytes[..size])
+
+  (kept, cut_off) = (bytes[..size], bytes[size..])
+  prove bytes == kept + cut_off
+  header_ignores(kept, cut_off)
+  if after_header(kept) is some(records) { nothing_follows_end(records, cut_off) }
+}
+
+proof fn nothing_follows_end(records: [u8], more: [u8]) {
+  decreases records.size
+  claim if runs_to_end(records) and more.size > 0 { not runs_to_end(records + more) }
+
+  record_ignores(records, more)
+  if after_record(records) is some(rest) { nothing_follows_end(rest, more) }
+}
+
+// Each part ends at the same place, whatever follows it.
+proof fn number_ignores(bytes: [u8], more: [u8]) {
+  claim if after_number(bytes) is some(rest) { after_number(bytes + more) == rest + more }
+
+  if bytes.size > 0 {
+    prove (bytes + more)[1..] == bytes[1..] + more
+    number_ignores(bytes[1..], more)
+  }
+}
+
+proof fn entries_ignore(bytes: [u8], count: Int, extra: Int, more: [u8]) {
+  claim if after_entries(bytes, count, extra) is some(rest) {
+    after_entries(bytes + more, count, extra) == rest + more
+  }
+
+  if count > 0 { entries_ignore(bytes, count - 1, extra, more) }
+}
+
+proof fn header_ignores(bytes: [u8], more: [u8]) {
+  claim if after_header(bytes) is some(rest) { after_header(bytes + more) == rest + more }
+
+  if bytes.size > 12 {
+    prove (bytes + more)[13..] == bytes[13..] + more
+    entries_ignore(bytes[13..], bytes[12], 16, more)
+    if after_entries(bytes[13..], bytes[12], 16) is some(features) and features.size > 0 {
+      prove (features + more)[1..] == features[1..] + more
+      entries_ignore(features[1..], features[0], 0, more)
+    }
+  }
+}
+
+proof fn overflow_ignores(bytes: [u8], more: [u8]) {
+  claim if after_overflow(bytes) is some(rest) { after_overflow(bytes + more) == rest + more }
+
+  number_ignores(bytes, more)
+  if after_number(bytes) is some(slow) {
+    number_ignores(slow, more)
+    if after_number(slow) is some(dropped) { number_ignores(dropped, more) }
+  }
+}
+
+proof fn record_ignores(bytes: [u8], more: [u8]) {
+  claim if after_record(bytes) is some(rest) { after_record(bytes + more) == rest + more }
+
+  if bytes.size > 0 {
+    prove (bytes + more)[1..] == bytes[1..] + more
+    number_ignores(bytes[1..], more)
+    if after_number(bytes[1..]) is some(fields) { overflow_ignores(fields, more) }
+  }
+}
