@@ -4,8 +4,10 @@ import io
 import system
 import ./compare
 import ./demo
+import ./framing { is_whole }
 import ./listing
 import ./meter { Meter }
+import ./reader { Reader }
 import ./report
 import ./stretches
 import ./timeline { Timeline }
@@ -47,6 +49,12 @@ fn show_trace(file: cli.File, show: fn(edit Timeline) fails Failure) {
 }
 
 fn print_report(edit timeline: Timeline) {
+  // The meter gets every event, once and in order.
+  claim before Meter.apply(_, event) { last Timeline.next returned next and next == event }
+  claim before report.report(_, _, _) {
+    last Timeline.next returned none and Timeline.next.calls.size == Meter.apply.calls.size + 1
+  }
+
   var meter = Meter(timeline.header())
   while timeline.next() is some(event) { meter.apply(event) }
   print(report.report(timeline.header(), meter, is_damaged: timeline.damage is not none))
@@ -86,6 +94,12 @@ fn save_demo(path: Path, hours: demo.Hours) {
 }
 
 fn run(command: Command) {
+  // A command that reads a trace only succeeds if the file held a whole one, and all of it was
+  // read.
+  claim if succeeds and command is not :demo(_, _) {
+    Reader.next returned :finished and any read_trace(_) returned bytes { is_whole(bytes) }
+  }
+
   match command {
     :report(file) => show_trace(file, print_report)
     :stretches(file) => show_trace(file, print_stretches)
@@ -100,6 +114,8 @@ fn report_error(exit_code: u8, message: Str) -> u8 {
 }
 
 fn main() -> u8 {
+  claim if run failed _ { result != 0 }
+
   command = cli.read<Command>("watchtrace") catch e { return cli.report(e) }
   run(command) catch failure {
     return match failure {

@@ -162,6 +162,16 @@ test "a file that isn't a trace, or whose time can't be counted, is refused" wit
   })
 }
 
+test "no command passes a trace that's cut between two records, or in its last" with scenarios {
+  command = each("report", "stretches", "events", "compare")
+  (size, offset) = each((73, 73), (109, 109), (110, 109))
+  with_trace(samples.every_kind()[..size], () => {
+    outcome = run_command("{command} trace")
+    expect outcome.exit_code == 1
+    expect outcome.stderr == "watchtrace: byte {offset}: the trace is cut short\n"
+  })
+}
+
 test "compare says that the readers agree" with scenarios {
   with_trace(samples.every_kind(), () => {
     expect run_command("compare trace")
