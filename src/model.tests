@@ -11,6 +11,9 @@ fn ModelRequest.leak(self, until: Int, reason: LeakReason) -> Leak {
   Leak { request, until, reason }
 }
 
+// `responsible` is as the stretches command prints it.
+pub data ModelStretch { from: Int, until: Int, charge: i128, responsible: Text }
+
 pub data Model {
   header: Header,
   buffer_size: Int,
@@ -24,6 +27,7 @@ pub data Model {
   lost_current: Int? = none,  // This is set during an overflow.
   lost_time: Int = 0,
   accounts: Map<Text, i128> = Map(),
+  stretches: List<ModelStretch> = [],
   leaks: List<Leak> = [],
   stray_releases: Int = 0,
   ended_in_overflow: Int = 0,
@@ -50,6 +54,18 @@ fn Model.whole_current(self) -> Int {
   List.filled_by(@levels.size, component => @current(component)).sum()
 }
 
+// Adds the time that has just passed.
+fn Model.add_stretch(edit self, time: Int, current: Int, responsible: Str) {
+  if time == 0 { return }
+  if @stretches.last()?.responsible != responsible {
+    @stretches.push(ModelStretch { from: @now - time, until: @now, charge: 0, responsible })
+  }
+
+  edit stretch = @stretches[@stretches.size - 1]
+  stretch.until = @now
+  stretch.charge += i128(current) * time
+}
+
 fn Model.charge(edit self) {
   (fast_hz, slow_hz) = (i128(@header.fast_hz), i128(@header.slow_hz))
   now = Int((@fast_ticks * slow_hz + @slow_ticks * fast_hz) * 1_000_000 / (fast_hz * slow_hz))
@@ -59,13 +75,20 @@ fn Model.charge(edit self) {
   if @lost_current is some(current) {
     @accounts.get_or_insert("lost", 0) += i128(current) * time
     @lost_time += time
+    @add_stretch(time, current, "unknown (lost to overflow)")
     return
   }
 
+  var uses = List<Text>()
   for component, level in @levels {
     var payers = List<Text>()
     for request in @requests {
       if request.component == component { payers.push_unique(@header.features[request.feature]) }
+    }
+
+    if level > 0 {
+      names = if payers.is_empty() { "unknown (no request)" } else { payers.join(", ") }
+      uses.push("{@header.components[component].name} at {level}: {names}")
     }
 
     if payers.is_empty() { payers = ["unrequested"] }
@@ -78,6 +101,8 @@ fn Model.charge(edit self) {
       left -= share
     }
   }
+
+  @add_stretch(time, @whole_current(), if uses.is_empty() { "idle" } else { uses.join("; ") })
 }
 
 fn Model.flush(edit self) {
@@ -123,3 +148,8 @@ fn Model.take_step(edit self, step: Step) {
     else => {}
   }
 }
+
+pub fn seconds(time: Int) -> Text { "{time / 1_000_000}.{(time % 1_000_000).zero_pad(6)}" }
+
+// A printed line, without the spaces that line up its columns.
+pub fn unpadded(line: Str) -> Text { line.words().list().join(" ") }

@@ -1,3 +1,6 @@
+import ./generated
+import ./listing
+import ./model { Model }
 import ./samples { Script }
 
 test "stretches cover the whole trace and its charge, and neighbors differ" (script: Script) {
@@ -20,4 +23,17 @@ test "stretches cover the whole trace and its charge, and neighbors differ" (scr
   lost = stretches.filter(stretch => stretch.activity is :lost)
   expect lost.sum(stretch => stretch.charge) == meter.ledger.lost
   expect lost.sum(stretch => stretch.until - stretch.from) == meter.lost_time
+}
+
+test "each printed stretch has the model's times, charge and names" (seed: u64) {
+  recording = generated.recording(seed)
+  bytes = recording.trace()
+  var timeline = Timeline.open(bytes), lines = List<Text>()
+  header = copy timeline.header()
+  each_stretch(edit timeline, stretch => lines.push(listing.stretch_line(header, stretch)))
+
+  expect lines.map(line => model.unpadded(line)) == Model.of(recording).stretches.map(stretch => {
+    times = "{model.seconds(stretch.from)} {model.seconds(stretch.until)}"
+    "{times} {"{stretch.charge}".with_commas()} {stretch.responsible}"
+  })
 }
