@@ -150,6 +150,7 @@ fn Model.take_step(edit self, step: Step) {
 }
 
 pub fn seconds(time: Int) -> Text { "{time / 1_000_000}.{(time % 1_000_000).zero_pad(6)}" }
+pub fn picocoulombs(charge: i128) -> Text { "{charge}".with_commas() }
 
 // A printed line, without the spaces that line up its columns.
 pub fn unpadded(line: Str) -> Text { line.words().list().join(" ") }

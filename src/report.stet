@@ -16,6 +16,14 @@ fn rows_of(header: Header, ledger: Ledger) -> List<Row> {
   claim result.size == ledger.features.size + 3
   claim every rank in 1..ledger.features.size { result[rank - 1].charge >= result[rank].charge }
 
+  // Each feature has one row, with its own name and its own charge, and so has each other cause.
+  spec count = ledger.features.size
+  claim is_permutation(result[..count], range_list(0, count)
+    .map(feature => Row { name: header.features[feature], charge: ledger.features[feature] }))
+  claim result[count] == Row { name: "idle", charge: ledger.idle }
+  claim result[count + 1] == Row { name: "unknown: on with no request", charge: ledger.unrequested }
+  claim result[count + 2] == Row { name: "unknown: lost to overflow", charge: ledger.lost }
+
   var rows = List<Row>()
   for feature, charge in ledger.features {
     rows.push(Row { name: header.features[feature], charge })

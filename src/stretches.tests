@@ -34,6 +34,6 @@ test "each printed stretch has the model's times, charge and names" (seed: u64) 
 
   expect lines.map(line => model.unpadded(line)) == Model.of(recording).stretches.map(stretch => {
     times = "{model.seconds(stretch.from)} {model.seconds(stretch.until)}"
-    "{times} {"{stretch.charge}".with_commas()} {stretch.responsible}"
+    "{times} {model.picocoulombs(stretch.charge)} {stretch.responsible}"
   })
 }
