@@ -177,11 +177,18 @@ pub fn Reader.next(edit self) -> Reading {
     return :damaged(Damage { offset, problem: :extra_bytes })
   }
 
-  // Only a good record moves the reader on, so it can't resume in the middle of a damaged one.
-  var input = @input
-  record = input.record(offset) catch problem { return :damaged(Damage { offset, problem }) }
-  if not @header.lists(record.change) { return :damaged(Damage { offset, problem: :unlisted }) }
-  @input = input
+  // Damage puts the reader back, so that it can't resume in the middle of a record.
+  start = @input.rest
+  record = @input.record(offset) catch problem {
+    @input.rest = start
+    return :damaged(Damage { offset, problem })
+  }
+
+  if not @header.lists(record.change) {
+    @input.rest = start
+    return :damaged(Damage { offset, problem: :unlisted })
+  }
+
   @has_ended = record.change is :end
   :record(record)
 }
