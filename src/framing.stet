@@ -62,7 +62,6 @@ pub proof fn cut_is_never_whole(bytes: [u8], size: Int) {
   claim not is_whole(bytes[..size])
 
   (kept, cut_off) = (bytes[..size], bytes[size..])
-  prove bytes == kept + cut_off
   header_ignores(kept, cut_off)
   if after_header(kept) is some(records) { nothing_follows_end(records, cut_off) }
 }
@@ -79,10 +78,7 @@ proof fn nothing_follows_end(records: [u8], more: [u8]) {
 proof fn number_ignores(bytes: [u8], more: [u8]) {
   claim if after_number(bytes) is some(rest) { after_number(bytes + more) == rest + more }
 
-  if bytes.size > 0 {
-    prove (bytes + more)[1..] == bytes[1..] + more
-    number_ignores(bytes[1..], more)
-  }
+  if bytes.size > 0 { number_ignores(bytes[1..], more) }
 }
 
 proof fn entries_ignore(bytes: [u8], count: Int, extra: Int, more: [u8]) {
@@ -97,10 +93,8 @@ proof fn header_ignores(bytes: [u8], more: [u8]) {
   claim if after_header(bytes) is some(rest) { after_header(bytes + more) == rest + more }
 
   if bytes.size > 12 {
-    prove (bytes + more)[13..] == bytes[13..] + more
     entries_ignore(bytes[13..], bytes[12], 16, more)
     if after_entries(bytes[13..], bytes[12], 16) is some(features) and features.size > 0 {
-      prove (features + more)[1..] == features[1..] + more
       entries_ignore(features[1..], features[0], 0, more)
     }
   }
@@ -109,7 +103,6 @@ proof fn header_ignores(bytes: [u8], more: [u8]) {
 proof fn overflow_ignores(bytes: [u8], more: [u8]) {
   claim if after_overflow(bytes) is some(rest) { after_overflow(bytes + more) == rest + more }
 
-  number_ignores(bytes, more)
   if after_number(bytes) is some(slow) {
     number_ignores(slow, more)
     if after_number(slow) is some(dropped) { number_ignores(dropped, more) }
@@ -120,7 +113,6 @@ proof fn record_ignores(bytes: [u8], more: [u8]) {
   claim if after_record(bytes) is some(rest) { after_record(bytes + more) == rest + more }
 
   if bytes.size > 0 {
-    prove (bytes + more)[1..] == bytes[1..] + more
     number_ignores(bytes[1..], more)
     if after_number(bytes[1..]) is some(fields) { overflow_ignores(fields, more) }
   }

@@ -33,8 +33,6 @@ fn Input.number(edit self) -> Number {
 
   var number: u64 = 0
   for place in 0..max_number_size {
-    invariant after_number(@rest) == after_number(old @rest)
-
     byte = @byte()
     number |= u64(byte & 0x7f) << (7 * place)
     if byte < 0x80 { return Int(number) }

@@ -123,9 +123,7 @@ pub fn Requests.holders(self, component: ComponentId) -> List<FeatureId> {
   }
 
   var holders = List<FeatureId>()
-  for place, request in @open {
-    invariant holders == holders_of(@open[..place], component)
-
+  for request in @open {
     if request.component == component { holders.push_unique(request.feature) }
   }
 
