@@ -51,6 +51,7 @@ fn show_trace(file: cli.File, show: fn(edit Timeline) fails Failure) {
 fn print_report(edit timeline: Timeline) {
   // The meter gets every event, once and in order.
   claim before Meter.apply(_, event) { last Timeline.next returned next and next == event }
+  claim before Meter.apply(_, _) { Timeline.next.calls.size == Meter.apply.calls.size + 1 }
   claim before report.report(_, _, _) {
     last Timeline.next returned none and Timeline.next.calls.size == Meter.apply.calls.size + 1
   }
@@ -94,8 +95,7 @@ fn save_demo(path: Path, hours: demo.Hours) {
 }
 
 fn run(command: Command) {
-  // A command that reads a trace only succeeds if the file held a whole one, and all of it was
-  // read.
+  // A command that reads a trace only succeeds once it has read all of a whole one.
   claim if succeeds and command is not :demo(_, _) {
     Reader.next returned :finished and any read_trace(_) returned bytes { is_whole(bytes) }
   }
@@ -115,6 +115,7 @@ fn report_error(exit_code: u8, message: Str) -> u8 {
 
 fn main() -> u8 {
   claim if run failed _ { result != 0 }
+  claim run called or cli.report called
 
   command = cli.read<Command>("watchtrace") catch e { return cli.report(e) }
   run(command) catch failure {

@@ -101,8 +101,9 @@ pub fn each_stretch<E>(edit timeline: Timeline, visit: fn(Stretch) fails E) {
     last pieces_of(_, event) returned _ and stretch.from < stretch.until <= event.until
   }
 
-  // Every event is used, in order, and the stretches reach the end of the last.
+  // Every event is used once, in order, and the stretches reach the end of the last.
   claim before pieces_of(_, event) { last Timeline.next returned next and next == event }
+  claim before pieces_of(_, _) { Timeline.next.calls.size == pieces_of.calls.size + 1 }
   claim if succeeds { Timeline.next.calls.size == pieces_of.calls.size + 1 }
   claim if succeeds {
     pieces_of never called

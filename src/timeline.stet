@@ -32,6 +32,9 @@ pub fn Timeline.next(edit self) -> Event? {
     Reader.next returned :finished and is_whole(@bytes())
   }
 
+  // No event begins before the last one ended.
+  claim if result is some(event) { event.at >= old @clocks.now and event.until == @clocks.now }
+
   // The first damage is final. Until then, each call reads once.
   claim if old @damage is not none { result is none and @damage == old @damage }
   claim Reader.next.calls.size == if old @damage is none { 1 } else { 0 }
