@@ -6,6 +6,7 @@
 - **How do features share a component?** Equally, however many requests each has open. A feature that only joined a radio that was on anyway pays as much as the one that turned it on.
 - **Must times match a wall clock?** The trace doesn't say how far into a slow tick a sleep began, or how far off the fast clock is, so we trust the ticks and the header's rates. Each sleep can be off by up to one slow tick, which for the demo's very regular watch comes to 1.6 s a day. Doing better would need the slow counter in each record that starts a sleep.
 - **Is a checksum wanted?** The format has none, so a changed byte that still makes a valid record isn't noticed by either reader.
+- **May two features, or two components, have the same name?** FORMAT.md doesn't forbid it, so both readers accept it. They're charged apart, but look alike in what's printed.
 
 ## Rules that must always hold
 1. The charge of the features, idle use and unknown causes adds up exactly to the total, in whole units.
@@ -24,4 +25,5 @@
 - Features with equal charge are ranked in the header's order.
 - Unreleased requests share a row of the report if they have the same feature, component, slot and ending. The row has their count, the first one's start and their total time.
 - `compare` compares the header, each record in ticks, and where and why reading stops, since the old reader doesn't join the clocks.
+- A record that takes the microseconds, or either clock's ticks, to 2^63 is damage to every command but `compare`. The message says 292,000 years, though the ticks of a clock above 1 MHz run out sooner: after 68 years at the highest rate.
 - A stretch's charge is the whole watch's, including the components that are resting.

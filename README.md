@@ -31,19 +31,36 @@ A component's charge is its level's current, from the trace's header, times the 
 | in time lost to an overflow | unknown, estimated from its last known level |
 
 ## What's proved
-These hold whenever the code returns an answer.
-- The charge of the features, idle use and unknown causes adds up exactly to the total, in the ledger and in the rows that the report is printed from. The total is the components' current times the time.
-- A feature is only charged between two events if it then has a request open for a component that's on. A request is open only from its acquire until it's released, its slot is reused, an overflow drops it or the trace ends.
+These hold whenever the code returns an answer. Those about charge, requests and time are proved for the start of a trace and for each event, given the values that the reader decoded.
+
+**Charge**
+- The charge of the features, idle use and unknown causes adds up exactly to the total, in the ledger and in the rows that the report is printed from. The total is the components' current times the time, at the level that the trace last gave each.
+- Between two events, a feature pays an equal share, to within a picocoulomb, of each component that's on and that it has a request open for. It pays nothing else. Idle use is just what the resting components draw.
 - All of an overflow's time, and all the charge estimated for it, is marked unknown.
-- Time never runs backward, and is the ticks counted on the two clocks, rounded down to a microsecond just once.
-- Every request that's open at the trace's end is recorded as never released, and neither a release nor an overflow records one.
-- The features' rows are in order of charge.
+- Each of the report's rows of charge has its own feature's or cause's name, and the features' rows are in order of charge.
+- The stretches cover the events' time with no gap or overlap. One in lost time is marked lost, and any other lists the components that were on, each with just the features that held it throughout.
+
+**Requests**
+- A request is open from its acquire until it's released, its slot is reused, an overflow drops it or the trace ends.
+- A request is recorded as never released if its slot is reused, or if it's open at the trace's end. No other is.
+
+**Time**
+- Time never runs backward, and is the ticks counted on the two clocks, rounded down to a microsecond just once. The fast clock counts while the processor is on, and the slow one otherwise.
+- Each record that's read becomes one event, in order. The exception is a record that takes the microseconds or a clock's ticks to 2^63, which is damage.
+
+**Damage**
+- `report`, `stretches`, `events` and `compare` only succeed if the file is a header and complete records, the last of them `end`, and all of it was read. No such file can be cut short, at any byte, and still be one.
 - No file makes the new reader or the joining of the clocks panic.
 
 ## What's only tested
-- That bytes are read as FORMAT.md says, and as the C reader reads them: on generated traces, and on every cut and every one-byte change of a sample.
-- Which clock is in use, which level a component is at, that shares are equal, what goes to idle, and that each event reaches the proved parts. A model of the watch checks these, from the C writer's calls to the ledger.
-- Requests whose slot was reused, the stretches, the names on the rows, and all printing.
+- That a good trace is accepted, that the values in its header and records are decoded as FORMAT.md says, and where and why a bad one is refused. The new reader is compared with the C reader on generated traces, and on every cut and every one-byte change of a sample.
+- That `compare` notices a difference.
+- Each stretch's charge, the order of features with equal charge, the grouping of unreleased requests into rows, the report's last two counts, and all printing.
+- That the proved parts work together over a whole trace. A model of the watch checks that, from the C writer's calls to the printed report and stretches, on watches with up to 16 components, 64 features and 64 slots, and any rates and currents.
 - All of the C code. It runs in a sandbox with no files and no network.
 
+## What's checked at run time
+Past the reader and the clocks, the code isn't proved free of panics. An index or a sum that's out of range, or an event that's out of order, would stop the program.
+
+## Size
 A month of the demo's watch (10 million events, 37 MB) takes about a second to report on. The trace is held in memory.
