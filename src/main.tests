@@ -1,7 +1,8 @@
 // These tests run the real main on a simulated machine.
 import server/scenarios { CommandResult, read_file, run_command, start_command, write_file }
 import ./old_reader { OldReader }
-import ./samples { Step }
+import ./samples { Recording, Step }
+import ./trace { Header }
 
 // Runs a test's commands on a machine that has these bytes in the file "trace".
 fn with_trace(bytes: [u8], scene: fn()) {
@@ -159,6 +160,16 @@ test "a file that isn't a trace, or whose time can't be counted, is refused" wit
       exit_code: 1,
       stderr: "watchtrace: byte 0: this isn't a watch power trace\n",
     }
+  })
+}
+
+test "a trace of 68 years isn't said to last 292,000" with scenarios {
+  header = Header { ..samples.header(), slow_hz: 0xffff_ffff }
+  start = Recording { header, steps: [], buffer_size: 0 }.trace()[..samples.header_size]
+  tick: List<u8> = [0xc0, 128, 128, 128, 128, 128, 128, 128, 128, 64]  // 2^62 ticks
+  stdout = "1073741824.250000  tick\n2147483648.500000  tick\n2147483648.500000  end\n"
+  with_trace(concat([start, tick, tick, [0xc1, 0]]), () => {
+    expect run_command("events trace") == CommandResult { stdout }
   })
 }
 
