@@ -23,11 +23,9 @@ spec fn is_time_of(time: Int, fast: Int, fast_hz: Int, slow: Int, slow_hz: Int) 
     < (time + 1) * fast_hz * slow_hz
 }
 
-spec fn can_count(fast: Int, fast_hz: Int, slow: Int, slow_hz: Int) -> Bool {
-  limit = 1 << 63
-  fast < limit
-    and slow < limit
-    and 1_000_000 * (fast * slow_hz + slow * fast_hz) < limit * fast_hz * slow_hz
+// Whether the true time is 2^63 microseconds or more, which is over 292,000 years.
+spec fn is_too_long(fast: Int, fast_hz: Int, slow: Int, slow_hz: Int) -> Bool {
+  1_000_000 * (fast * slow_hz + slow * fast_hz) >= (1 << 63) * fast_hz * slow_hz
 }
 
 // The time always comes from the total ticks of each clock, so rounding never builds up.
@@ -76,10 +74,10 @@ pub fn Clocks.place(edit self, record: Record) -> Event {
     }
   }
 
-  // A record is only refused if an Int can't hold the ticks of a clock, or the time.
+  // A record is refused just when the trace is too long, however many ticks it has.
   spec all_fast = fast + if record.change is :overflow(lost) { lost.fast_ticks } else { 0 }
   spec all_slow = slow + if record.change is :overflow(lost) { lost.slow_ticks } else { 0 }
-  claim if fails { not can_count(all_fast, @fast_hz, all_slow, @slow_hz) }
+  claim fails == is_too_long(all_fast, @fast_hz, all_slow, @slow_hz)
 
   // The fast clock is in use while component 0 is above level 0, and the rates never change.
   claim if succeeds {
