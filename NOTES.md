@@ -25,5 +25,5 @@
 - Features with equal charge are ranked in the header's order.
 - Unreleased requests share a row of the report if they have the same feature, component, slot and ending. The row has their count, the first one's start and their total time.
 - `compare` compares the header, each record in ticks, and where and why reading stops, since the old reader doesn't join the clocks.
-- A record that takes the microseconds, or either clock's ticks, to 2^63 is damage to every command but `compare`. The message says 292,000 years, though the ticks of a clock above 1 MHz run out sooner: after 68 years at the highest rate.
+- A record that takes the time to 2^63 microseconds is damage to every command but `compare`.
 - A stretch's charge is the whole watch's, including the components that are resting.

@@ -46,7 +46,7 @@ These hold whenever the code returns an answer. Those about charge, requests and
 
 **Time**
 - Time never runs backward, and is the ticks counted on the two clocks, rounded down to a microsecond just once. The fast clock counts while the processor is on, and the slow one otherwise.
-- Each record that's read becomes one event, in order. The exception is a record that takes the microseconds or a clock's ticks to 2^63, which is damage.
+- Each record that's read becomes one event, in order. The exception is a record that takes the time to 2^63 microseconds (292,000 years), which is damage.
 
 **Damage**
 - `report`, `stretches`, `events` and `compare` only succeed if the file is a header and complete records, the last of them `end`, and all of it was read. No such file can be cut short, at any byte, and still be one.

@@ -10,10 +10,13 @@ pub type Time = Int where it >= 0
 pub data Event { at: Time, until: Time, change: Change }
   where at <= until and (change is :overflow(_) or at == until)
 
-// The trace is longer than an Int can count, which only damage can make it.
+// The trace has more microseconds than an Int can count, which only damage can give it.
 pub data TooLong {}
 
 const micros_per_second = 1_000_000
+
+// A clock above 1 MHz can count more ticks than an Int holds.
+type Ticks = i128 where it >= 0
 
 // Whether `time` is the true time after these ticks, rounded down to a microsecond. Both sides are
 // multiplied by the two rates, so that nothing is divided.
@@ -32,8 +35,8 @@ spec fn is_too_long(fast: Int, fast_hz: Int, slow: Int, slow_hz: Int) -> Bool {
 pub type Clocks {
   fast_hz: Rate,
   slow_hz: Rate,
-  fast_ticks: Number = 0,
-  slow_ticks: Number = 0,
+  fast_ticks: Ticks = 0,
+  slow_ticks: Ticks = 0,
   is_running: Bool = false,
   pub readonly now: Time = 0,
 }
@@ -48,10 +51,13 @@ pub fn Clocks.new(header: Header) -> Clocks {
 
 fn Clocks.advance(edit self, fast: Number, slow: Number) {
   claim @now >= old @now
+  claim fails == is_too_long(old @fast_ticks + fast, @fast_hz, old @slow_ticks + slow, @slow_hz)
 
-  fast_ticks = @fast_ticks.checked_add(fast) else fail TooLong {}
-  slow_ticks = @slow_ticks.checked_add(slow) else fail TooLong {}
-  ticks = i128(fast_ticks) * @slow_hz + i128(slow_ticks) * @fast_hz
+  (fast_ticks, slow_ticks) = (@fast_ticks + fast, @slow_ticks + slow)
+  ticks = fast_ticks * @slow_hz + slow_ticks * @fast_hz
+
+  // A product that an i128 can't hold is too long at any rates.
+  if ticks > i128.max_value() / micros_per_second { fail TooLong {} }
   @now = Time.of(ticks * micros_per_second / (i128(@fast_hz) * @slow_hz)) else fail TooLong {}
   @fast_ticks = fast_ticks
   @slow_ticks = slow_ticks

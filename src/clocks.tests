@@ -42,13 +42,20 @@ test "an overflow lasts for both clocks' ticks, and says which clock comes next"
 test "a time that can't be counted is refused" {
   var clocks = Clocks(samples.header())
   expect clocks.time_after(Int.max_value(), :tick) fails TooLong {}
+
+  // Three of the fast clock's ticks make a microsecond.
   _ = clocks.time_after(0, :level(0, 1))
-  _ = clocks.time_after(Int.max_value(), :tick)
+  for _ in 0..3 { _ = clocks.time_after(Int.max_value(), :tick) }
+  expect clocks.time_after(2, :tick) == Int.max_value()
   expect clocks.time_after(1, :tick) fails TooLong {}
 }
 
-test "the slow clock's ticks can run out before the time does" {
-  var clocks = Clocks(Header { ..samples.header(), slow_hz: 2_000_000 })
-  expect clocks.time_after(Int.max_value(), :tick) == Int.max_value() / 2
-  expect clocks.time_after(1, :tick) fails TooLong {}
+test "at the highest rates, either clock counts up to the last microsecond" {
+  var clocks = Clocks(Header { ..samples.header(), fast_hz: 0xffff_ffff, slow_hz: 0xffff_ffff })
+  _ = clocks.time_after(0, :level(0, each(0, 1)))
+
+  // That microsecond ends at 2^63 * 4294.967295 ticks.
+  for _ in 0..2 * 4294 { _ = clocks.time_after(1 << 62, :tick) }
+  expect clocks.time_after(Int((i128(1) << 63) * 967_295 / 1_000_000), :tick) == Int.max_value()
+  expect clocks.time_after(each(1, Int.max_value()), :tick) fails TooLong {}
 }
