@@ -51,6 +51,12 @@ echo 'some text' > text
 expect_exit 1 "$PROGRAM" compare text
 expect_text err "this isn't a watch power trace"
 
+# What isn't a trace is refused without being read to its end, which might never come.
+{ head -c 50000000 /dev/zero 2> /dev/null && touch all_read; } |
+  expect_exit 1 "$PROGRAM" report /dev/stdin
+expect_text err "byte 0: this isn't a watch power trace"
+test ! -e all_read || { echo "all of a stream that isn't a trace was read"; exit 1; }
+
 expect_exit 2 "$PROGRAM" compare missing
 expect_text err 'no such file or folder'
 
