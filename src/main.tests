@@ -1,4 +1,5 @@
 // These tests run the real main on a simulated machine.
+import system { Disk, Fs }
 import server/scenarios { CommandResult, read_file, run_command, start_command, write_file }
 import ./old_reader { OldReader }
 import ./samples { Recording, Step }
@@ -160,6 +161,25 @@ test "a file that isn't a trace, or whose time can't be counted, is refused" wit
       exit_code: 1,
       stderr: "watchtrace: byte 0: this isn't a watch power trace\n",
     }
+  })
+}
+
+// The bytes that the test's commands have read from files.
+fn bytes_read() -> Int {
+  Fs.read.calls.sum(call => if call.result is :ok(bytes) { bytes.size } else { 0 })
+    + Disk.read_at.calls.sum(call => if call.result is :ok(size) { size } else { 0 })
+    + Disk.read_at_yielding.calls.sum(call => if call.result is :ok(size) { size } else { 0 })
+}
+
+test "every command refuses a large file that isn't a trace by its start" with scenarios {
+  command = each("report", "stretches", "events", "compare")
+  var bytes = concat([samples.every_kind(), List.filled(1_000_000, u8(0))])
+  bytes[each(0..4)] += 1
+  with_trace(bytes, () => {
+    outcome = run_command("{command} trace")
+    expect outcome.exit_code == 1
+    expect outcome.stderr == "watchtrace: byte 0: this isn't a watch power trace\n"
+    expect 0 < bytes_read() < 100_000
   })
 }
 
