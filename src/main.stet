@@ -30,8 +30,24 @@ Demo is cli.Cli { hours as "--hours N" }
 
 type Failure = damaged(Damage) | file_failed(Text) | output_lost(Text) | readers_differ
 
+// Reads all of a trace, but only the start of any other file, which might be huge or endless.
+fn read_if_trace(path: Path) -> List<u8> {
+  claim if succeeds and result.starts_with(reader.magic) {
+    (any io.File.read_all(_, _) returned bytes { bytes == result })
+      or (any io.Reader.read_all(_, _) returned bytes { bytes == result })
+  }
+
+  file = io.open(path)
+  var input = file.reader()
+  _ = input.fill(reader.magic.size)
+  if not input.buffered().starts_with(reader.magic) { return copy input.buffered() }
+
+  // A file is read from its start again if it changes meanwhile, which a pipe can't be.
+  if file.stat().kind is :file { file.read_all() } else { input.read_all() }
+}
+
 fn read_trace(file: cli.File) -> List<u8> {
-  io.read(file.path()) catch e { fail Failure.file_failed("{e}") }
+  read_if_trace(file.path()) catch e { fail Failure.file_failed("{e}") }
 }
 
 fn with_output(fill: fn(fn([u8]) fails io.Error) fails io.Error) {

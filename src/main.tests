@@ -251,6 +251,14 @@ test "a missing file or command is refused" with scenarios {
   })
 }
 
+test "a read that fails isn't taken for damage" with scenarios {
+  with_trace(samples.every_kind(), () => {
+    Disk.read_at_yielding.answer_next(:failed(:denied))
+    expect run_command("report trace")
+      == CommandResult { exit_code: 2, stderr: "watchtrace: \"trace\": access is denied\n" }
+  })
+}
+
 test "a reader that goes away ends the tool with 141" with scenarios {
   with_trace(samples.every_kind(), () => {
     process = start_command("compare trace")

@@ -10,7 +10,7 @@ import ./trace {
   Reading, Record, Slot,
 }
 
-const magic = "WPT1"
+pub const magic = "WPT1"
 const max_name_size = 31
 const max_number_size = 9
 

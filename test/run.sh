@@ -51,6 +51,11 @@ echo 'some text' > text
 expect_exit 1 "$PROGRAM" compare text
 expect_text err "this isn't a watch power trace"
 
+# A pipe gives the same report as a file, even if the magic comes in two pieces.
+"$PROGRAM" report month.wpt > expected
+{ head -c 2 month.wpt; sleep 1; tail -c +3 month.wpt; } | expect_exit 0 "$PROGRAM" report /dev/stdin
+cmp expected out
+
 # What isn't a trace is refused without being read to its end, which might never come.
 { head -c 50000000 /dev/zero 2> /dev/null && touch all_read; } |
   expect_exit 1 "$PROGRAM" report /dev/stdin
