@@ -67,3 +67,27 @@ test "an old reader that refuses a good header, or gives another reason, differs
   OldReader.open.answer_next(Damage { offset: 0, problem: :bad_header })
   expect compare(each(samples.every_kind(), [])) is :different(0, _, _)
 }
+
+test "any one bit that the old reader sees differently is noticed" {
+  good = samples.every_kind()
+  var opened = 0
+  for offset in 0..good.size {
+    for bit in 0..8 {
+      var changed = copy good
+      changed[offset] ^= u8(1 << bit)
+      :opened(decoder) = open_old(changed) else continue
+      expect compare_opened(Reader.open(good), decoder) is :different(_, _, _)
+      opened += 1
+    }
+  }
+
+  expect opened > 8 * (good.size - samples.header_size)
+}
+
+test "readers that stop at different damage differ" {
+  theirs =
+    each(Damage { offset: 74, problem: :cut_short }, Damage { offset: 73, problem: :bad_tag })
+  OldReader.read.answer_next([:damaged(theirs)])
+  expect compare(samples.every_kind()[..74])
+    == :different(0, "damaged(Damage \{ offset: 73, problem: cut_short })", "damaged({theirs})")
+}
