@@ -1,6 +1,8 @@
 // These tests run the real main on a simulated machine.
+import random
 import system { Disk, Fs }
 import server/scenarios { CommandResult, read_file, run_command, start_command, write_file }
+import ./generated
 import ./old_reader { OldReader }
 import ./samples { Recording, Step }
 import ./trace { Header }
@@ -200,6 +202,23 @@ test "no command passes a trace that's cut between two records, or in its last" 
     outcome = run_command("{command} trace")
     expect outcome.exit_code == 1
     expect outcome.stderr == "watchtrace: byte {offset}: the trace is cut short\n"
+  })
+}
+
+test "changed bytes stop each command where they stop the old reader" (seed: u64) with scenarios {
+  var bytes = generated.recording(seed).trace(), rng = random.new(seed)
+  for _ in 0..rng.between(1, 3) { bytes[rng.below(bytes.size)] = u8(rng.below(256)) }
+  with_trace(bytes, () => {
+    compared = run_command("compare trace")
+    expect compared.exit_code == if compared.stderr == "" { 0 } else { 1 }
+
+    // The old reader doesn't join the clocks, so it can't tell that a trace is too long.
+    listed = run_command("events trace")
+    is_too_long = listed.stderr.ends_with("292,000 years\n")
+    expected = if is_too_long { (1, listed.stderr) } else { (compared.exit_code, compared.stderr) }
+    for outcome in [listed, run_command("report trace"), run_command("stretches trace")] {
+      expect (outcome.exit_code, outcome.stderr) == expected
+    }
   })
 }
 
