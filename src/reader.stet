@@ -128,6 +128,7 @@ fn Input.change(edit self, tag: u8) -> Change {
 fn Input.record(edit self, offset: Size) -> Record {
   claim if succeeds { after_record(old @rest) == @rest }
   claim if succeeds { (result.change is :end) == ((old @rest)[0] == 0xc1) }
+  claim if succeeds { (result.change is :overflow(_)) == ((old @rest)[0] == 0xc2) }
 
   tag = @byte()
   if tag > 0xc2 { fail Problem.bad_tag }
@@ -165,6 +166,11 @@ pub fn Reader.next(edit self) -> Reading {
     after_record(old @input.rest) == @input.rest and @has_ended == (record.change is :end)
   } else {
     @input.rest == old @input.rest and @has_ended == old @has_ended
+  }
+
+  // Lost time can't pass for any other record.
+  claim if result is :record(record) {
+    (record.change is :overflow(_)) == ((old @input.rest)[0] == 0xc2)
   }
 
   claim (result is :finished) == (old @has_ended and is_whole(@bytes))
