@@ -5,8 +5,10 @@
 - **What does lost time cost?** Nobody saw it. We estimate that each component stayed at its last known level, and mark all of that charge unknown.
 - **How do features share a component?** Equally, however many requests each has open. A feature that only joined a radio that was on anyway pays as much as the one that turned it on.
 - **Must times match a wall clock?** The trace doesn't say how far into a slow tick a sleep began, or how far off the fast clock is, so we trust the ticks and the header's rates. Each sleep can be off by up to one slow tick, which for the demo's very regular watch comes to 1.6 s a day. Doing better would need the slow counter in each record that starts a sleep.
-- **Is a checksum wanted?** The format has none, so a changed byte that still makes a valid record isn't noticed by either reader.
-- **May two features, or two components, have the same name?** FORMAT.md doesn't forbid it, so both readers accept it. They're charged apart, but look alike in what's printed.
+- **Is a checksum wanted?** The format has none, so a changed byte that still makes a valid record isn't noticed by either reader. That's about five in six of the one-bit changes to a demo trace. Nor do they refuse an overflow that drops no records, or that keeps a slot with no open request.
+- **May two features, or two components, have the same name?** FORMAT.md doesn't forbid it, so both readers accept it. They're charged apart, but look alike in what's printed. So does a feature named `idle` or `total`, apart from its rank. Refusing such names would take a change to the format and the writer.
+- **Should a request whose slot is reused in lost time be listed as never released?** The writer sees that happen, but the overflow record can't say so, and the request only counts as one that ended in an overflow. Listing it would take a second mask in that record.
+- **Should a flush count as a tick?** It doesn't, as legacy/wpt.h says. Firmware that only flushes while a counter goes all the way around loses 2^32 ticks, and nothing in the trace shows it. The writer could log a tick in each flush, for a few bytes.
 
 ## Rules that must always hold
 1. The charge of the features, idle use and unknown causes adds up exactly to the total, in whole units.
@@ -26,4 +28,5 @@
 - Unreleased requests share a row of the report if they have the same feature, component, slot and ending. The row has their count, the first one's start and their total time.
 - `compare` compares the header, each record in ticks, and where and why reading stops, since the old reader doesn't join the clocks.
 - A record that takes the time to 2^63 microseconds is damage to every command but `compare`.
+- A stretch names a component's holders in the order of their oldest open requests. A change in that order starts a new stretch, even if the holders are the same.
 - A stretch's charge is the whole watch's, including the components that are resting.

@@ -18,7 +18,7 @@ The report begins:
        1  weather                      37,837,058,463,500  10.510   45.2%
        2  workout                      12,504,230,127,500   3.473   14.9%
 
-The exit code is 1 if the trace is damaged, in which case the part before the damage is still shown. It's 2 for a bad argument or file, 3 if output was lost, and 4 if the readers differ. `demo` never replaces a file.
+The exit code is 1 if the trace is damaged, in which case the part before the damage is still shown. It's 2 for a bad argument or file, 3 if output was lost, and 4 if the readers differ. A closed pipe, as after `| head`, ends it quietly with 141. `demo` never replaces a file.
 
 ## How charge is divided
 A component's charge is its level's current, from the trace's header, times the microseconds that it spent there. That's a whole number of picocoulombs. The mAh and shares are rounded for reading, so they may not add up.
@@ -36,7 +36,7 @@ These hold whenever the code returns an answer. Those about charge, requests and
 **Charge**
 - The charge of the features, idle use and unknown causes adds up exactly to the total, in the ledger and in the rows that the report is printed from. The total is the components' current times the time, at the level that the trace last gave each.
 - Between two events, a feature pays an equal share, to within a picocoulomb, of each component that's on and that it has a request open for. It pays nothing else. Idle use is just what the resting components draw.
-- All of an overflow's time, and all the charge estimated for it, is marked unknown.
+- An overflow record is never read as another kind. All of its time, and all the charge estimated for it, is marked unknown.
 - Each of the report's rows of charge has its own feature's or cause's name, and the features' rows are in order of charge.
 - The stretches cover the events' time with no gap or overlap. One in lost time is marked lost, and any other lists the components that were on, each with just the features that held it throughout.
 
@@ -49,18 +49,18 @@ These hold whenever the code returns an answer. Those about charge, requests and
 - Each record that's read becomes one event, in order. The exception is a record that takes the time to 2^63 microseconds (292,000 years), which is damage.
 
 **Damage**
-- `report`, `stretches`, `events` and `compare` only succeed if the file is a header and complete records, the last of them `end`, and all of it was read. No such file can be cut short, at any byte, and still be one.
+- `report`, `stretches`, `events` and `compare` only succeed if the file is a header and complete records, the last of them `end`, and all of it was read. No such file can be cut short, at any byte, and still be one. This goes by the sizes of the parts, and not by whether their values are allowed.
 - No file makes the new reader or the joining of the clocks panic.
 
 ## What's only tested
-- That a good trace is accepted, that the values in its header and records are decoded as FORMAT.md says, and where and why a bad one is refused. The new reader is compared with the C reader on generated traces, and on every cut and every one-byte change of a sample.
+- That a good trace is accepted, that the values in its header and records are decoded as FORMAT.md says, and that a bad magic, tag or other value is refused, where and why. The new reader is compared with the C reader on generated traces, and on every cut and every one-byte change of a sample.
 - That `compare` notices a difference.
 - Each stretch's charge, the order of features with equal charge, the grouping of unreleased requests into rows, the report's last two counts, and all printing.
 - That the proved parts work together over a whole trace. A model of the watch checks that, from the C writer's calls to the printed report and stretches, on watches with up to 16 components, 64 features and 64 slots, and any rates and currents.
 - All of the C code. It runs in a sandbox with no files and no network.
 
 ## What's checked at run time
-Past the reader and the clocks, the code isn't proved free of panics. An index or a sum that's out of range, or an event that's out of order, would stop the program.
+Past the reader and the clocks, the code isn't proved free of panics. An index or a sum that's out of range, or an event that's out of order, would stop the program. Tests run every command on traces with changed bytes.
 
 ## Size
-A month of the demo's watch (10 million events, 37 MB) takes about a second to report on. The trace is held in memory.
+A month of the demo's watch (10 million events, 37 MB) takes about a second to report on. The trace is held in memory, twice for `compare`. `report` and `stretches` also keep about 50 bytes for each request that was never released. A file that doesn't begin as a trace is refused without being read further.
