@@ -5,7 +5,7 @@ import server/scenarios { CommandResult, read_file, run_command, start_command, 
 import ./generated
 import ./old_reader { OldReader }
 import ./samples { Recording, Step }
-import ./trace { Header }
+import ./trace { Component, Header }
 
 // Runs a test's commands on a machine that has these bytes in the file "trace".
 fn with_trace(bytes: [u8], scene: fn()) {
@@ -121,6 +121,72 @@ test "stretches says who is responsible for each" with scenarios {
     write_file("other", samples.every_kind())
     lines = run_command("stretches other").stdout.lines()
     expect lines[1].ends_with(" 3,500,000  idle")
+  })
+}
+
+fn cpu() -> Component { Component { name: "cpu", microamps: [6, 1800, 4200, 7500] } }
+
+fn radio_watch(fast_hz: u32, slow_hz: u32) -> Header {
+  radio = Component { name: "radio", microamps: [2, 300, 5200, 9000] }
+  Header { fast_hz, slow_hz, components: [cpu(), radio], features: ["steps", "sync"] }
+}
+
+// What a command gives for a trace that has whole records, but no end.
+fn unfinished(bytes: [u8], stdout: Str) -> CommandResult {
+  stderr = "watchtrace: byte {bytes.size}: the trace is cut short\n"
+  CommandResult { exit_code: 1, stdout, stderr }
+}
+
+test "in lost time, the processor is costed as on just while it ran" with scenarios {
+  records = concat([
+    [0x20, 100, 0x40, 0, 0, 0, 0x11, 0, 0x41, 0, 1, 1],
+    [0xc2, 0x96, 1, 100, 100, 7, 4, 0, 0, 0, 2, 0, 0, 0, 0, 0, 0, 0],  // It was last at level 2.
+    [0xc2, 0x96, 1, 50, 50, 3, 0, 0, 0, 0, 0, 0, 0, 0, 0, 0, 0, 0],    // It was last at level 0.
+    [0x10, 100],
+  ])
+  bytes = samples.with_records(radio_watch(10_000, 100), records)
+  stdout = """
+          from (s)       until (s)         picocoulombs  responsible
+          0.000000        1.000000            8,000,000  idle
+          1.000000        1.015000           67,500,000  cpu at 2: steps; radio at 1: sync
+          1.015000        2.025000          351,000,000  unknown (lost to overflow)
+          2.025000        3.525000          459,000,000  radio at 1: sync
+          3.525000        4.030000          163,500,000  unknown (lost to overflow)
+          4.030000        5.030000            8,000,000  idle
+
+    """
+  with_trace(bytes, () => {
+    expect run_command("stretches trace") == unfinished(bytes, stdout)
+  })
+}
+
+test "an overflow's running part is what its fast ticks add to the joined time" with scenarios {
+  // The one fast tick takes the time from 42.666666 s to 43 s, so it counts as 0.333334 s.
+  records = concat([
+    [0x30, 0, 0x40, 0, 0, 0],
+    [0xc2, 0x80, 1, 1, 1, 2, 0, 0, 0, 0, 0, 0, 0, 0, 0, 0, 0, 0],
+    [0x10, 6],
+  ])
+  bytes = samples.with_records(radio_watch(3, 7), records)
+  stdout = """
+    The trace is damaged. What can be read lasts 44.000000 s, with 0.476191 s lost to overflow.
+
+    rank  cause                           picocoulombs    mAh   share
+       1  steps                        319,999,995,000  0.089   99.2%
+       2  sync                                       0  0.000    0.0%
+          idle                              92,190,476  0.000    0.0%
+          unknown: on with no request                0  0.000    0.0%
+          unknown: lost to overflow      2,501,814,524  0.001    0.8%
+          total                        322,594,000,000  0.090  100.0%
+
+    Requests never released: 0
+
+    Requests that ended in an overflow: 1
+    Releases with no open request: 0
+
+    """
+  with_trace(bytes, () => {
+    expect run_command("report trace") == unfinished(bytes, stdout)
   })
 }
 

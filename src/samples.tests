@@ -39,6 +39,12 @@ pub fn write(steps: [Step], buffer_size: u16 = 60_000) -> List<u8> {
   Recording { header: header(), steps, buffer_size }.trace()
 }
 
+// A trace whose records are written by hand.
+pub fn with_records(watch: Header, records: [u8]) -> List<u8> {
+  var writer = Writer.open(watch, 0)
+  concat([writer.run([]), records])
+}
+
 // Generated steps use few values, so that requests often overlap and slots are used again.
 pub type Few = Int where 0 <= it < 3
 pub type Part = Int where 0 <= it < 2

@@ -18,6 +18,34 @@ expect_text() {
   grep -qF -- "$2" "$1" || { echo "expected '$2' in $1, but got: $(cat "$1")"; exit 1; }
 }
 
+# The demo's watch sleeps through nearly all of the time that its day loses.
+expect_exit 0 "$PROGRAM" demo day.wpt --hours 24
+expect_exit 0 "$PROGRAM" compare day.wpt
+expect_text out 'Both readers give the same 338,563 events.'
+expect_exit 0 "$PROGRAM" report day.wpt
+diff - out << 'END'
+The trace lasts 86401.589589 s, with 2839.908243 s lost to overflow.
+
+rank  cause                              picocoulombs     mAh   share
+   1  weather                      37,837,058,463,500  10.510   48.0%
+   2  workout                      12,504,230,127,500   3.473   15.9%
+   3  heart_rate                   11,842,436,401,500   3.290   15.0%
+   4  notifications                 7,111,331,954,000   1.975    9.0%
+   5  watch_face                    6,270,116,350,000   1.742    8.0%
+   6  steps                           905,212,800,000   0.251    1.1%
+      idle                            906,533,320,523   0.252    1.2%
+      unknown: on with no request      41,600,769,600   0.012    0.1%
+      unknown: lost to overflow     1,337,797,367,863   0.372    1.7%
+      total                        78,756,317,554,486  21.877  100.0%
+
+Requests never released: 1
+feature  component  slot  times    first (s)      held (s)  until
+weather  radio         8      1  3000.055194  83401.534395  the trace's end
+
+Requests that ended in an overflow: 24
+Releases with no open request: 0
+END
+
 # A month of the demo's watch has ten million events, and goes through every command.
 expect_exit 0 "$PROGRAM" demo month.wpt --hours 744
 expect_exit 0 "$PROGRAM" compare month.wpt
