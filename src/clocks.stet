@@ -7,8 +7,9 @@ import ./trace { Change, Header, Number, Rate, Record, level_set_by }
 pub type Time = Int where it >= 0
 
 // A record with its time. Only an overflow lasts, so `until` is `at` for the other changes.
-pub data Event { at: Time, until: Time, change: Change }
-  where at <= until and (change is :overflow(_) or at == until)
+// `asleep` is how much of an overflow the watch slept through. It ran for the rest.
+pub data Event { at: Time, until: Time, asleep: Time = 0, change: Change }
+  where asleep <= until - at and (change is :overflow(_) or at == until)
 
 // The trace has more microseconds than an Int can count, which only damage can give it.
 pub data TooLong {}
@@ -80,6 +81,16 @@ pub fn Clocks.place(edit self, record: Record) -> Event {
     }
   }
 
+  // An overflow's running part is what its fast ticks alone add to the time. So the part that's
+  // asleep is less than a microsecond from what its slow ticks say.
+  claim if succeeds and record.change is :overflow(lost) {
+    is_time_of(result.until - result.asleep, fast + lost.fast_ticks, @fast_hz, slow, @slow_hz)
+  }
+
+  claim if succeeds and record.change is :overflow(lost) {
+    (result.asleep - 1) * @slow_hz < 1_000_000 * lost.slow_ticks < (result.asleep + 1) * @slow_hz
+  }
+
   // A record is refused just when the trace is too long, however many ticks it has.
   spec all_fast = fast + if record.change is :overflow(lost) { lost.fast_ticks } else { 0 }
   spec all_slow = slow + if record.change is :overflow(lost) { lost.slow_ticks } else { 0 }
@@ -95,14 +106,18 @@ pub fn Clocks.place(edit self, record: Record) -> Event {
 
   if @is_running { @advance(record.ticks, 0) } else { @advance(0, record.ticks) }
   at = @now
+  var asleep: Time = 0
   match record.change {
     :level(trace.processor, level) => @is_running = level != trace.resting
     :overflow(overflow) => {
-      @advance(overflow.fast_ticks, overflow.slow_ticks)
+      @advance(overflow.fast_ticks, 0)
+      after_running = @now
+      @advance(0, overflow.slow_ticks)
+      asleep = @now - after_running
       @is_running = overflow.level_of(trace.processor) != trace.resting
     }
     else => {}
   }
 
-  Event { at, until: @now, change: record.change }
+  Event { at, until: @now, asleep, change: record.change }
 }

@@ -35,7 +35,7 @@ test "an overflow lasts for both clocks' ticks, and says which clock comes next"
   })
 
   expect clocks.place(Record { offset: 0, ticks: 16_384, change })
-    == Event { at: 500_000, until: 1_500_100, change }
+    == Event { at: 500_000, until: 1_500_100, asleep: 1_000_000, change }
   expect clocks.time_after(3, :tick) == 1_500_101
 }
 

@@ -13,7 +13,7 @@ pub type Meter {
   pub readonly ledger: Ledger,
   pub readonly now: Time = 0,
   pub readonly lost_time: Time = 0,
-} where loads.size <= trace.max_components
+} where 1 <= loads.size <= trace.max_components
 
 pub fn Meter.new(header: Header) -> Meter {
   claim result.now == 0 and result.lost_time == 0 and result.ledger.total == 0
@@ -106,6 +106,14 @@ pub fn Meter.apply(edit self, event: Event) {
   // All of an overflow's time is marked lost, with all of its charge, and nothing else is.
   claim @lost_time == old @lost_time + (event.until - event.at)
   claim @ledger.lost == old @ledger.lost + current_of(old @loads) * (event.until - event.at)
+
+  // The processor is never costed as on for time that it slept, even in an overflow.
+  spec cpu = (old @loads)[0]
+  spec running = event.until - event.at - event.asleep
+  spec lost_by_others = current_of((old @loads)[1..]) * (event.until - event.at)
+  spec highest_current = cpu.microamps.max() else 0
+  claim @ledger.lost - old @ledger.lost - lost_by_others
+    <= cpu.microamps[0] * event.asleep + highest_current * running
 
   // A component keeps its currents, and its level until a change gives it another.
   claim @loads.size == old @loads.size

@@ -14,6 +14,9 @@ fn ModelRequest.leak(self, until: Int, reason: LeakReason) -> Leak {
 // `responsible` is as the stretches command prints it.
 pub data ModelStretch { from: Int, until: Int, charge: i128, responsible: Text }
 
+// How the watch stood when an overflow began.
+pub data ModelLoss { from: Int, slow_ticks: Int, levels: List<Int> }
+
 pub data Model {
   header: Header,
   buffer_size: Int,
@@ -24,7 +27,7 @@ pub data Model {
   slow_ticks: Int = 0,
   unlogged_ticks: Int = 0,
   now: Int = 0,
-  lost_current: Int? = none,  // This is set during an overflow.
+  loss: ModelLoss? = none,  // This is set during an overflow.
   lost_time: Int = 0,
   accounts: Map<Text, i128> = Map(),
   stretches: List<ModelStretch> = [],
@@ -55,7 +58,7 @@ fn Model.whole_current(self) -> Int {
 }
 
 // Adds the time that has just passed.
-fn Model.add_stretch(edit self, time: Int, current: Int, responsible: Str) {
+fn Model.add_stretch(edit self, time: Int, charge: i128, responsible: Str) {
   if time == 0 { return }
   if @stretches.last()?.responsible != responsible {
     @stretches.push(ModelStretch { from: @now - time, until: @now, charge: 0, responsible })
@@ -63,21 +66,35 @@ fn Model.add_stretch(edit self, time: Int, current: Int, responsible: Str) {
 
   edit stretch = @stretches[@stretches.size - 1]
   stretch.until = @now
-  stretch.charge += i128(current) * time
+  stretch.charge += charge
+}
+
+fn Model.time_of(self, fast_ticks: Int, slow_ticks: Int) -> Int {
+  (fast_hz, slow_hz) = (i128(@header.fast_hz), i128(@header.slow_hz))
+  Int((fast_ticks * slow_hz + slow_ticks * fast_hz) * 1_000_000 / (fast_hz * slow_hz))
+}
+
+// Charges for an overflow that has just ended.
+fn Model.charge_loss(edit self, loss: ModelLoss) {
+  time = @now - loss.from
+  running = @time_of(@fast_ticks, loss.slow_ticks) - loss.from
+  cpu = @header.components[0].microamps
+  running_current = if loss.levels[0] == 0 { cpu[1] } else { cpu[loss.levels[0]] }
+  var charge = i128(running_current) * running + i128(cpu[0]) * (time - running)
+  for other in 1..loss.levels.size {
+    charge += i128(@header.components[other].microamps[loss.levels[other]]) * time
+  }
+
+  @accounts.get_or_insert("lost", 0) += charge
+  @lost_time += time
+  @add_stretch(time, charge, "unknown (lost to overflow)")
 }
 
 fn Model.charge(edit self) {
-  (fast_hz, slow_hz) = (i128(@header.fast_hz), i128(@header.slow_hz))
-  now = Int((@fast_ticks * slow_hz + @slow_ticks * fast_hz) * 1_000_000 / (fast_hz * slow_hz))
-  time = now - @now
-  @now = now
+  time = @time_of(@fast_ticks, @slow_ticks) - @now
+  @now += time
   @unlogged_ticks = 0
-  if @lost_current is some(current) {
-    @accounts.get_or_insert("lost", 0) += i128(current) * time
-    @lost_time += time
-    @add_stretch(time, current, "unknown (lost to overflow)")
-    return
-  }
+  if @loss is not none { return }
 
   var uses = List<Text>()
   for component, level in @levels {
@@ -102,14 +119,16 @@ fn Model.charge(edit self) {
     }
   }
 
-  @add_stretch(time, @whole_current(), if uses.is_empty() { "idle" } else { uses.join("; ") })
+  responsible = if uses.is_empty() { "idle" } else { uses.join("; ") }
+  @add_stretch(time, i128(@whole_current()) * time, responsible)
 }
 
 fn Model.flush(edit self) {
   @buffered = 0
-  if @lost_current is none { return }
+  loss = @loss else return
   @charge()
-  @lost_current = none
+  @charge_loss(loss)
+  @loss = none
   @requests.sort_by(request => if request.is_logged { -1 } else { request.slot })
   for edit request in @requests {
     if not request.is_logged { request.since = @now }
@@ -120,7 +139,7 @@ fn Model.flush(edit self) {
 // Returns the request that was in the slot.
 fn Model.empty_slot(edit self, slot: Int) -> ModelRequest? {
   request = @requests.remove(try @requests.find_where(open => open.slot == slot))
-  if @lost_current is not none and request.is_logged { @ended_in_overflow += 1 }
+  if @loss is not none and request.is_logged { @ended_in_overflow += 1 }
   request
 }
 
@@ -132,9 +151,11 @@ fn Model.take_step(edit self, step: Step) {
   fields = if step.action is :acquire(_, _, _) { 2 } else { 0 }
   @buffered += 1 + @unlogged_ticks.to_radix(2, 1).size.ceil_div(7) + fields
   @charge()
-  if @buffered > @buffer_size and @lost_current is none { @lost_current = @whole_current() }
+  if @buffered > @buffer_size and @loss is none {
+    @loss = ModelLoss { from: @now, slow_ticks: @slow_ticks, levels: @levels }
+  }
 
-  is_logged = @lost_current is none
+  is_logged = @loss is none
   match step.action {
     :set_level(component, level) => @levels[component] = level
     :acquire(slot, feature, component) => {
