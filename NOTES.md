@@ -2,7 +2,6 @@
 
 ## Open questions
 - **There's no real watch to copy.** The spec gives no format, so FORMAT.md is our own. A trace carries its own table of currents.
-- **What does lost time cost?** Nobody saw it. We estimate that each component stayed at its last known level, and mark all of that charge unknown.
 - **How do features share a component?** Equally, however many requests each has open. A feature that only joined a radio that was on anyway pays as much as the one that turned it on.
 - **Must times match a wall clock?** The trace doesn't say how far into a slow tick a sleep began, or how far off the fast clock is, so we trust the ticks and the header's rates. Each sleep can be off by up to one slow tick, which for the demo's very regular watch comes to 1.6 s a day. Doing better would need the slow counter in each record that starts a sleep.
 - **Is a checksum wanted?** The format has none, so a changed byte that still makes a valid record isn't noticed by either reader. That's about five in six of the one-bit changes to a demo trace. Nor do they refuse an overflow that drops no records, or that keeps a slot with no open request.
@@ -13,10 +12,11 @@
 ## Rules that must always hold
 1. The charge of the features, idle use and unknown causes adds up exactly to the total, in whole units.
 2. A feature is never charged outside its own requests.
-3. Time lost to a buffer overflow is always marked unknown.
+3. Time lost to a buffer overflow is always marked unknown, and so is all of its charge.
 4. Time never runs backward, and none of the recorded ticks is lost to rounding, however often the watch changes clocks.
 5. Every request that the trace shows was never released is listed, and no request is blamed for a release that was lost.
 6. The new reader reads every file as the old one does, and a trace that's cut short never passes for a whole one.
+7. The processor is never costed as on for time that the trace says it slept.
 
 ## Other rules
 - An acquire in a slot that's still open ends the earlier request there, and lists it as never released.

@@ -15,8 +15,8 @@ The report begins:
     The trace lasts 86401.589589 s, with 2839.908243 s lost to overflow.
 
     rank  cause                              picocoulombs     mAh   share
-       1  weather                      37,837,058,463,500  10.510   45.2%
-       2  workout                      12,504,230,127,500   3.473   14.9%
+       1  weather                      37,837,058,463,500  10.510   48.0%
+       2  workout                      12,504,230,127,500   3.473   15.9%
 
 The exit code is 1 if the trace is damaged, in which case the part before the damage is still shown. It's 2 for a bad argument or file, 3 if output was lost, and 4 if the readers differ. A closed pipe, as after `| head`, ends it quietly with 141. `demo` never replaces a file.
 
@@ -28,15 +28,18 @@ A component's charge is its level's current, from the trace's header, times the 
 | on, and features have requests open for it | those features, equally |
 | on, with no request | unknown |
 | resting, even if it's requested | idle |
-| in time lost to an overflow | unknown, estimated from its last known level |
+| in time lost to an overflow | unknown |
+
+The charge for lost time is an estimate, since the trace only says how long the watch ran and how long it slept. An overflow's running part is what its fast ticks alone add to the joined time, in whole microseconds, and the rest is asleep. Asleep, the processor is costed at level 0. Running, it's costed at its last known level, or at level 1 if that is 0. The other components stay at their last known levels.
 
 ## What's proved
 These hold whenever the code returns an answer. Those about charge, requests and time are proved for the start of a trace and for each event, given the values that the reader decoded.
 
 **Charge**
-- The charge of the features, idle use and unknown causes adds up exactly to the total, in the ledger and in the rows that the report is printed from. The total is the components' current times the time, at the level that the trace last gave each.
+- The charge of the features, idle use and unknown causes adds up exactly to the total, in the ledger and in the rows that the report is printed from. The total is the estimate for lost time, plus the components' current times the rest of the time, at the level that the trace last gave each.
 - Between two events, a feature pays an equal share, to within a picocoulomb, of each component that's on and that it has a request open for. It pays nothing else. Idle use is just what the resting components draw.
 - An overflow record is never read as another kind. All of its time, and all the charge estimated for it, is marked unknown.
+- That estimate follows the rule above. The processor is never costed as on for the part of an overflow that it slept, and that part is less than a microsecond from what the slow ticks say.
 - Each of the report's rows of charge has its own feature's or cause's name, and the features' rows are in order of charge.
 - The stretches cover the events' time with no gap or overlap. One in lost time is marked lost, and any other lists the components that were on, each with just the features that held it throughout.
 

@@ -78,7 +78,10 @@ pub fn Meter.cause(self, component: ComponentId) -> Cause {
 pub fn Meter.apply(edit self, event: Event) {
   require event.at >= @now
   claim @now == event.until
-  claim @ledger.total == old @ledger.total + current_of(old @loads) * (event.until - old @now)
+  claim @ledger.total
+    == old @ledger.total
+      + current_of(old @loads) * (event.at - old @now)
+      + (@ledger.lost - old @ledger.lost)
 
   // Only a feature with an open request is charged. No request begins or ends between two events.
   claim @ledger.features.size == old @ledger.features.size
@@ -105,12 +108,15 @@ pub fn Meter.apply(edit self, event: Event) {
 
   // All of an overflow's time is marked lost, with all of its charge, and nothing else is.
   claim @lost_time == old @lost_time + (event.until - event.at)
-  claim @ledger.lost == old @ledger.lost + current_of(old @loads) * (event.until - event.at)
-
-  // The processor is never costed as on for time that it slept, even in an overflow.
   spec cpu = (old @loads)[0]
   spec running = event.until - event.at - event.asleep
   spec lost_by_others = current_of((old @loads)[1..]) * (event.until - event.at)
+  claim @ledger.lost - old @ledger.lost
+    == lost_by_others
+      + cpu.microamps[0] * event.asleep
+      + cpu.microamps[if cpu.level == 0 { 1 } else { cpu.level }] * running
+
+  // The processor is never costed as on for time that it slept, even in an overflow.
   spec highest_current = cpu.microamps.max() else 0
   claim @ledger.lost - old @ledger.lost - lost_by_others
     <= cpu.microamps[0] * event.asleep + highest_current * running
@@ -126,7 +132,12 @@ pub fn Meter.apply(edit self, event: Event) {
   match event.change {
     :level(component, level) => @loads[component].level = level
     :overflow(overflow) => {
-      @charge_for(event.until - event.at, is_lost: true)
+      // The record says how long the processor ran, but not at which level.
+      @loads[trace.processor].level = max(@loads[trace.processor].level, 1)
+      @charge_for(event.until - event.at - event.asleep, is_lost: true)
+      @loads[trace.processor].level = trace.resting
+      @charge_for(event.asleep, is_lost: true)
+
       @lost_time += event.until - event.at
       for component, edit load in @loads { load.level = overflow.level_of(component) }
     }
