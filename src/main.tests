@@ -190,6 +190,23 @@ test "an overflow's running part is what its fast ticks add to the joined time" 
   })
 }
 
+test "no time is missing if the firmware only flushes while a counter laps" with scenarios {
+  header = Header { fast_hz: 16_000_000, slow_hz: 32_768, components: [cpu()], features: ["music"] }
+  var steps: List<Step> = [
+    Step { wait: 0, action: :set_level(0, 1) },
+    Step { wait: 0, action: :acquire(0, 0, 0) },
+  ]
+  steps.grow_by(30, Step { wait: 10 * 16_000_000, action: :flush })
+  steps.push(Step { wait: 0, action: :release(0) })
+  with_trace(Recording { header, steps, buffer_size: 1024 }.trace(), () => {
+    outcome = run_command("report trace")
+    lines = outcome.stdout.lines()
+    expect outcome.exit_code == 0
+    expect lines[0] == "The trace lasts 300.000000 s, with 0.000000 s lost to overflow."
+    expect lines[3] == "   1  music                        540,000,000,000  0.150  100.0%"
+  })
+}
+
 test "events lists each record at its joined time" with scenarios {
   stdout = """
           0.500000  cpu goes to level 1
