@@ -5,8 +5,6 @@ import ./old_writer { Action }
 import ./samples { Recording, Step }
 import ./trace { Component, Header }
 
-const max_u32 = 0xffff_ffff
-
 // Each limit comes up a quarter of the time.
 fn count(edit rng: Rng, least: Int, most: Int) -> Int {
   [least, most, rng.between(least, most), rng.between(least, most)][rng.below(4)]
@@ -45,7 +43,7 @@ pub fn recording(seed: u64) -> Recording {
   slots = count(edit rng, 1, 64)
   favorite = rng.below(watch.components.size)  // Many features share this one.
 
-  var steps = List<Step>(), unlogged = 0
+  var steps = List<Step>()
   for _ in 0..rng.below(200) {
     component = if rng.chance(0.3) { favorite } else { rng.below(watch.components.size) }
     action: Action = match rng.below(12) {
@@ -58,10 +56,7 @@ pub fn recording(seed: u64) -> Recording {
       else => :set_level(component, rng.below(4))
     }
 
-    // The firmware never lets a counter lap between two records, and a flush isn't one.
-    wait = min(Int(amount(edit rng, 0)), max_u32 - unlogged)
-    unlogged = if action is :flush { unlogged + wait } else { 0 }
-    steps.push(Step { wait: u32(wait), action })
+    steps.push(Step { wait: amount(edit rng, 0), action })
   }
 
   buffer_size = if rng.chance(0.25) { 60_000 } else { rng.below(120) }

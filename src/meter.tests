@@ -70,10 +70,8 @@ fn expect_agreement(recording: Recording) {
 }
 
 test "from the firmware's calls to the ledger, it agrees with the model" (script: Script) {
-  // A flush isn't a tick, so shorter waits keep the counters from lapping between two records.
-  steps = script.steps().map(step => Step { ..step, wait: step.wait % 1_000_003 })
   buffer_size = each(u16(script.buffer_size % 32), 60_000)
-  expect_agreement(Recording { header: samples.header(), steps, buffer_size })
+  expect_agreement(Recording { header: samples.header(), steps: script.steps(), buffer_size })
 }
 
 test "it agrees with the model on a watch of any size" (seed: u64) {

@@ -1,4 +1,8 @@
 // These tests call the real C writer. The expected bytes were worked out by hand from FORMAT.md.
+import ./generated
+import ./model { Model }
+import ./samples { Recording, Step }
+import ./timeline { Timeline }
 import ./trace { Component }
 
 fn tiny_header() -> Header {
@@ -66,6 +70,37 @@ test "an overflow tells how long it lasted, and what the watch was doing after i
     [0x40, 0, 1, 0],
     [0xc1, 7],
   ])
+}
+
+// A recording with up to three more flushes after each step.
+fn with_flushes(recording: Recording, wait: u32) -> Recording {
+  var steps = List<Step>()
+  for place, step in recording.steps {
+    steps.push(step)
+    steps.grow_by(place % 4, Step { wait, action: :flush })
+  }
+
+  Recording { ..recording, steps }
+}
+
+test "a trace lasts as long as the watch did, if no counter laps between two calls" (seed: u64) {
+  recording = with_flushes(generated.recording(seed), each(0x8000_0000, 0xffff_ffff))
+  bytes = recording.trace()
+  var timeline = Timeline.open(bytes), length = 0
+  while timeline.next() is some(event) { length = event.until }
+  expect length == Model.of(recording).now and timeline.damage is none
+}
+
+test "outside an overflow, flushes change no byte unless a counter laps" (seed: u64) {
+  recording = Recording { ..generated.recording(seed), buffer_size: 60_000 }
+  unflushed = recording.steps.filter(step => step.action is not :flush)
+  flushed = unflushed.flat_map(step => {
+    early = step.wait / 3
+    [Step { wait: early, action: :flush }, Step { ..step, wait: step.wait - early }]
+  })
+
+  expect Recording { ..recording, steps: flushed }.trace()
+    == Recording { ..recording, steps: unflushed }.trace()
 }
 
 test "a name that the format can't hold is refused" {

@@ -20,6 +20,8 @@ expect_text() {
 
 # The demo's watch sleeps through nearly all of the time that its day loses.
 expect_exit 0 "$PROGRAM" demo day.wpt --hours 24
+expect_exit 0 cksum day.wpt
+expect_text out '4004401824 1185662'
 expect_exit 0 "$PROGRAM" compare day.wpt
 expect_text out 'Both readers give the same 338,563 events.'
 expect_exit 0 "$PROGRAM" report day.wpt
