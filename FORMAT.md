@@ -16,14 +16,14 @@ A component rests at level 0, and is on at levels 1 to 3. All components start a
 **Component 0 is the processor.** The watch is asleep, and uses the slow clock, while that is at level 0. Otherwise it's running, and uses the fast clock.
 
 ## Records
-Each record is a tag byte, a number of ticks since the record before, and then its own fields. The ticks are those of the clock that was in use *before* the record.
+Each record is a tag byte, a number of ticks since the record before, and then its own fields. The ticks are those of the clock that was in use *before* the record. The writer also counts them at each flush, so they can be more than a 32-bit counter holds.
 
 | Tag | Record | Its own fields | Meaning |
 |-|-|-|-|
 | `00llcccc` | level | | Component `c` goes to level `l` |
 | `01rrrrrr` | acquire | u8 feature, u8 component | The feature asks for the component to stay on, in request slot `r` |
 | `10rrrrrr` | release | | The request in slot `r` ends |
-| `11000000` | tick | | Only time passes. The firmware logs one before a 32-bit counter can go all the way around |
+| `11000000` | tick | | Only time passes. The firmware logs one if a 32-bit counter could otherwise go all the way around between two calls to the writer |
 | `11000001` | end | | The trace ends, and no byte may follow |
 | `11000010` | overflow | Three numbers: fast ticks, slow ticks, records dropped. Then u32 levels, u64 kept | See below |
 

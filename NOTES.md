@@ -7,7 +7,6 @@
 - **Is a checksum wanted?** The format has none, so a changed byte that still makes a valid record isn't noticed by either reader. That's about five in six of the one-bit changes to a demo trace. Nor do they refuse an overflow that drops no records, or that keeps a slot with no open request.
 - **May two features, or two components, have the same name?** FORMAT.md doesn't forbid it, so both readers accept it. They're charged apart, but look alike in what's printed. So does a feature named `idle` or `total`, apart from its rank. Refusing such names would take a change to the format and the writer.
 - **Should a request whose slot is reused in lost time be listed as never released?** The writer sees that happen, but the overflow record can't say so, and the request only counts as one that ended in an overflow. Listing it would take a second mask in that record.
-- **Should a flush count as a tick?** It doesn't, as legacy/wpt.h says. Firmware that only flushes while a counter goes all the way around loses 2^32 ticks, and nothing in the trace shows it. The writer could log a tick in each flush, for a few bytes.
 
 ## Rules that must always hold
 1. The charge of the features, idle use and unknown causes adds up exactly to the total, in whole units.
@@ -17,12 +16,14 @@
 5. Every request that the trace shows was never released is listed, and no request is blamed for a release that was lost.
 6. The new reader reads every file as the old one does, and a trace that's cut short never passes for a whole one.
 7. The processor is never costed as on for time that the trace says it slept.
+8. No time goes missing unless the counter in use goes all the way around between two accepted calls to the writer, of whatever kind.
 
 ## Other rules
 - An acquire in a slot that's still open ends the earlier request there, and lists it as never released.
 - A request that's open at the trace's `end` record was never released, however young it is. A trace that breaks off before that record blames no request for being open.
 - A release with no open request changes nothing, and is counted.
 - A request that began during an overflow counts from the overflow's end.
+- Outside an overflow, a flush writes no record, and its ticks go into the next one. It only logs a tick if they might outgrow the format's 63 bits.
 - Picocoulombs that don't divide evenly go one each to the features with the oldest open requests.
 - Features with equal charge are ranked in the header's order.
 - Unreleased requests share a row of the report if they have the same feature, component, slot and ending. The row has their count, the first one's start and their total time.

@@ -38,7 +38,8 @@ struct wpt_header {
 
 /* The writer, which runs on the watch. */
 
-/* What the two counters read. Both are 0 when the trace starts, and wrap. */
+/* What the two counters read. Both are 0 when the trace starts, and wrap. No time goes missing
+   unless the counter in use goes all the way around between two accepted calls, of any kind. */
 struct wpt_clocks {
   uint32_t fast, slow;
 };
@@ -53,6 +54,7 @@ struct wpt_writer {
   size_t capacity, used;
   unsigned component_count, feature_count;
   struct wpt_clocks last;
+  uint64_t carried_ticks; /* those that flushes have counted, for the next record */
 
   /* The watch's state, which is kept so that the trace can resume after an overflow. */
   uint32_t levels; /* two bits for each component */
@@ -64,7 +66,7 @@ struct wpt_writer {
 
   /* An overflow is in progress while dropped is above 0. */
   uint64_t dropped, lost_fast, lost_slow;
-  uint32_t ticks_before_loss;
+  uint64_t ticks_before_loss;
 };
 
 /* Those that return a bool return false, and do nothing, if an argument is out of range. */
@@ -76,10 +78,10 @@ bool wpt_acquire(struct wpt_writer *writer, struct wpt_clocks now, unsigned slot
                  unsigned component);
 bool wpt_release(struct wpt_writer *writer, struct wpt_clocks now, unsigned slot);
 
-/* Call this before the counter in use can go all the way around since the last record. */
+/* Call this before the counter in use can go all the way around since the last accepted call. */
 void wpt_tick(struct wpt_writer *writer, struct wpt_clocks now);
 
-/* Empties the buffer into the sink, which ends any overflow. It doesn't count as a tick. */
+/* Empties the buffer into the sink, which ends any overflow. It keeps time, as a tick does. */
 void wpt_flush(struct wpt_writer *writer, struct wpt_clocks now);
 
 /* Flushes, and ends the trace. Don't use the writer afterward. */

@@ -2,9 +2,9 @@
 
 #include <string.h>
 
-/* A record or a header entry that is being built. The longest is a component's, at 48 bytes. */
+/* A record or a header entry that is being built. The longest is an overflow, at 53 bytes. */
 struct packet {
-  uint8_t bytes[48];
+  uint8_t bytes[53];
   size_t size;
 };
 
@@ -78,16 +78,18 @@ bool wpt_start(struct wpt_writer *writer, const struct wpt_header *header, uint8
   return true;
 }
 
-/* Returns the ticks of the clock in use since the last call. An overflow counts them as lost. */
-static uint32_t advance(struct wpt_writer *writer, struct wpt_clocks now) {
+/* Returns the ticks of the clock in use since the last record. An overflow counts them as lost. */
+static uint64_t advance(struct wpt_writer *writer, struct wpt_clocks now) {
   bool is_running = (writer->levels & 3) != 0;
-  uint32_t ticks = is_running ? now.fast - writer->last.fast : now.slow - writer->last.slow;
+  uint32_t since_call = is_running ? now.fast - writer->last.fast : now.slow - writer->last.slow;
+  uint64_t ticks = writer->carried_ticks + since_call;
   writer->last = now;
+  writer->carried_ticks = 0;
   if (writer->dropped > 0) *(is_running ? &writer->lost_fast : &writer->lost_slow) += ticks;
   return ticks;
 }
 
-static struct packet start_record(unsigned tag, uint32_t ticks) {
+static struct packet start_record(unsigned tag, uint64_t ticks) {
   struct packet record = {{0}, 0};
   put_byte(&record, tag);
   put_number(&record, ticks);
@@ -95,7 +97,7 @@ static struct packet start_record(unsigned tag, uint32_t ticks) {
 }
 
 static struct packet acquire_record(const struct wpt_writer *writer, unsigned slot,
-                                    uint32_t ticks) {
+                                    uint64_t ticks) {
   struct packet record = start_record(WPT_ACQUIRE | slot, ticks);
   put_byte(&record, writer->requests[slot].feature);
   put_byte(&record, writer->requests[slot].component);
@@ -103,7 +105,7 @@ static struct packet acquire_record(const struct wpt_writer *writer, unsigned sl
 }
 
 /* Adds a record to the buffer, or drops it and returns false. */
-static bool store(struct wpt_writer *writer, struct packet record, uint32_t ticks) {
+static bool store(struct wpt_writer *writer, struct packet record, uint64_t ticks) {
   if (writer->dropped == 0 && record.size <= writer->capacity - writer->used) {
     memcpy(writer->buffer + writer->used, record.bytes, record.size);
     writer->used += record.size;
@@ -117,7 +119,7 @@ static bool store(struct wpt_writer *writer, struct packet record, uint32_t tick
 bool wpt_set_level(struct wpt_writer *writer, struct wpt_clocks now, unsigned component,
                    unsigned level) {
   if (component >= writer->component_count || level >= WPT_LEVELS) return false;
-  uint32_t ticks = advance(writer, now);
+  uint64_t ticks = advance(writer, now);
   store(writer, start_record(WPT_LEVEL | level << 4 | component, ticks), ticks);
   writer->levels = (writer->levels & ~(3u << 2 * component)) | level << 2 * component;
   return true;
@@ -127,7 +129,7 @@ bool wpt_acquire(struct wpt_writer *writer, struct wpt_clocks now, unsigned slot
                  unsigned component) {
   if (slot >= WPT_SLOTS || feature >= writer->feature_count || component >= writer->component_count)
     return false;
-  uint32_t ticks = advance(writer, now);
+  uint64_t ticks = advance(writer, now);
   uint64_t bit = (uint64_t)1 << slot;
   writer->requests[slot].feature = (uint8_t)feature;
   writer->requests[slot].component = (uint8_t)component;
@@ -139,7 +141,7 @@ bool wpt_acquire(struct wpt_writer *writer, struct wpt_clocks now, unsigned slot
 
 bool wpt_release(struct wpt_writer *writer, struct wpt_clocks now, unsigned slot) {
   if (slot >= WPT_SLOTS) return false;
-  uint32_t ticks = advance(writer, now);
+  uint64_t ticks = advance(writer, now);
   store(writer, start_record(WPT_RELEASE | slot, ticks), ticks);
   writer->held &= ~((uint64_t)1 << slot);
   writer->logged &= writer->held;
@@ -147,7 +149,7 @@ bool wpt_release(struct wpt_writer *writer, struct wpt_clocks now, unsigned slot
 }
 
 void wpt_tick(struct wpt_writer *writer, struct wpt_clocks now) {
-  uint32_t ticks = advance(writer, now);
+  uint64_t ticks = advance(writer, now);
   store(writer, start_record(WPT_TICK, ticks), ticks);
 }
 
@@ -173,6 +175,10 @@ static void end_overflow(struct wpt_writer *writer, struct wpt_clocks now) {
 }
 
 void wpt_flush(struct wpt_writer *writer, struct wpt_clocks now) {
+  /* A flush leaves its ticks to the next record, unless they might outgrow a number's 63 bits. */
+  if (writer->dropped == 0) writer->carried_ticks = advance(writer, now);
+  if (writer->carried_ticks > INT64_MAX - UINT32_MAX) wpt_tick(writer, now);
+
   if (writer->used > 0) writer->sink(writer->context, writer->buffer, writer->used);
   writer->used = 0;
   if (writer->dropped > 0) end_overflow(writer, now);
