@@ -16,22 +16,32 @@ fn amount(edit rng: Rng, least: Int) -> u32 {
   u32(count(edit rng, least, (1 << bits) - 1))
 }
 
-// Names differ, and their alphabetical order isn't the header's.
-fn name(edit rng: Rng, id: Int) -> Text {
+// Some names are those of earlier components or features, exactly or in capitals. Their
+// alphabetical order isn't the header's.
+fn name(edit rng: Rng, earlier: [Text]) -> Text {
+  if rng.chance(0.25) and rng.choice(earlier) is some(taken) {
+    return if rng.chance(0.25) { taken.upper_ascii() } else { taken }
+  }
+
   letter = Char(u8(rng.between('a', 'z')))
-  "{letter}{id}".pad_end(count(edit rng, 2, 31), '~')
+  "{letter}{earlier.size}".pad_end(count(edit rng, 2, 31), '~')
 }
 
 fn header(edit rng: Rng) -> Header {
   var components = List<Component>(), features = List<Text>()
-  for id in 0..count(edit rng, 1, 16) {
+  for _ in 0..count(edit rng, 1, 16) {
     var microamps = [u32(0); 4]
     for edit current in microamps { current = amount(edit rng, 0) }
-    components.push(Component { name: name(edit rng, id), microamps })
+    components.push(Component {
+      name: name(edit rng, components.map(part => part.name)),
+      microamps,
+    })
   }
 
   feature_count = if rng.below(16) == 0 { 0 } else { count(edit rng, 1, 64) }
-  for id in 0..feature_count { features.push(name(edit rng, id)) }
+  for _ in 0..feature_count {
+    features.push(name(edit rng, components.map(part => part.name) + features))
+  }
 
   fast_hz = amount(edit rng, 1)
   Header { fast_hz, slow_hz: amount(edit rng, 1), components, features }

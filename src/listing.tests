@@ -1,11 +1,12 @@
 import ./generated
-import ./model
+import ./model { Model }
 import ./samples { Recording }
 import ./timeline { Timeline }
 
 test "each event's line says what the firmware logged" (seed: u64) {
   recording = Recording { ..generated.recording(seed), buffer_size: 60_000 }
-  (components, features) = (recording.header.components, recording.header.features)
+  header = Model.of(recording).header
+  (components, features) = (header.components, header.features)
   var expected = List<Text>()
   for step in recording.steps {
     match step.action {

@@ -58,7 +58,7 @@ fn expect_agreement(recording: Recording) {
   expected = Model.of(recording)
   meter = measure(recording.trace())
   ledger = meter.ledger
-  expect ledger.features == recording.header.features.map(name => expected.charge_of(name))
+  expect ledger.features == expected.header.features.map(name => expected.charge_of(name))
   expect ledger.idle == expected.charge_of("idle")
   expect ledger.unrequested == expected.charge_of("unrequested")
   expect ledger.lost == expected.charge_of("lost")

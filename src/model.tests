@@ -18,7 +18,7 @@ pub data ModelStretch { from: Int, until: Int, charge: i128, responsible: Text }
 pub data ModelLoss { from: Int, slow_ticks: Int, levels: List<Int> }
 
 pub data Model {
-  header: Header,
+  header: Header,  // Its names are as they're printed.
   buffer_size: Int,
   buffered: Int = 0,
   levels: List<Int>,
@@ -36,9 +36,29 @@ pub data Model {
   ended_in_overflow: Int = 0,
 }
 
+fn with_printed_names(header: Header) -> Header {
+  var printed = header
+  for id, name in header.features {
+    for other_id, other in header.features {
+      if other_id != id and other == name { printed.features[id] = "{name} ({id})" }
+    }
+  }
+
+  for id, part in header.components {
+    for other_id, other in header.components {
+      if other_id != id and other.name == part.name {
+        printed.components[id].name = "{part.name} ({id})"
+      }
+    }
+  }
+
+  printed
+}
+
 pub fn Model.of(recording: Recording) -> Model {
-  levels = recording.header.components.map(_ => 0)
-  var model = Model { header: recording.header, buffer_size: recording.buffer_size, levels }
+  header = with_printed_names(recording.header)
+  levels = header.components.map(_ => 0)
+  var model = Model { header, buffer_size: recording.buffer_size, levels }
   for step in recording.steps { model.take_step(step) }
   model.flush()
   model.charge()
@@ -46,7 +66,7 @@ pub fn Model.of(recording: Recording) -> Model {
   model
 }
 
-// The payer is a feature's name, or "idle", "unrequested" or "lost".
+// The payer is a feature's printed name, or "idle", "unrequested" or "lost".
 pub fn Model.charge_of(self, payer: Str) -> i128 { @accounts.get(payer) else 0 }
 
 fn Model.current(self, component: Int) -> Int {

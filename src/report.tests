@@ -16,7 +16,7 @@ fn paragraphs(bytes: [u8]) -> List<List<Text>> {
 test "each charge is printed beside its own name, at its own rank" (seed: u64) {
   recording = generated.recording(seed)
   expected = Model.of(recording)
-  features = recording.header.features
+  features = expected.header.features
   printed = paragraphs(recording.trace())
   (length, lost) = (model.seconds(expected.now), model.seconds(expected.lost_time))
   expect printed[0] == ["The trace lasts {length} s, with {lost} s lost to overflow."]
@@ -68,7 +68,8 @@ fn expect_requests(paragraph: [Text], title: Str, header: Header, all: [Leak], l
 
 test "every request that was never released is printed, and no other" (seed: u64) {
   recording = generated.recording(seed)
-  (header, expected) = (recording.header, Model.of(recording))
+  expected = Model.of(recording)
+  header = expected.header
   printed = paragraphs(recording.trace())
   expect_requests(printed[2], "Requests never released", header, expected.leaks, "the trace's end")
   expect printed[3] == [
@@ -80,7 +81,8 @@ test "every request that was never released is printed, and no other" (seed: u64
 test "without its end, a trace still blames reused slots, and lists what's open apart" (seed: u64) {
   var recording = generated.recording(seed)
   recording.steps.push(Step { wait: 0, action: :tick })  // No time is left for the end record.
-  (header, expected) = (recording.header, Model.of(recording))
+  expected = Model.of(recording)
+  header = expected.header
   bytes = recording.trace()
   printed = paragraphs(bytes[..bytes.size - 1])
 
