@@ -5,7 +5,6 @@
 - **How do features share a component?** Equally, however many requests each has open. A feature that only joined a radio that was on anyway pays as much as the one that turned it on.
 - **Must times match a wall clock?** The trace doesn't say how far into a slow tick a sleep began, or how far off the fast clock is, so we trust the ticks and the header's rates. Each sleep can be off by up to one slow tick, which for the demo's very regular watch comes to 1.6 s a day. Doing better would need the slow counter in each record that starts a sleep.
 - **Is a checksum wanted?** The format has none, so a changed byte that still makes a valid record isn't noticed by either reader. That's about five in six of the one-bit changes to a demo trace. Nor do they refuse an overflow that drops no records, or that keeps a slot with no open request.
-- **May two features, or two components, have the same name?** FORMAT.md doesn't forbid it, so both readers accept it. They're charged apart, but look alike in what's printed. So does a feature named `idle` or `total`, apart from its rank. Refusing such names would take a change to the format and the writer.
 - **Should a request whose slot is reused in lost time be listed as never released?** The writer sees that happen, but the overflow record can't say so, and the request only counts as one that ended in an overflow. Listing it would take a second mask in that record.
 
 ## Rules that must always hold
@@ -17,6 +16,7 @@
 6. The new reader reads every file as the old one does, and a trace that's cut short never passes for a whole one.
 7. The processor is never costed as on for time that the trace says it slept.
 8. No time goes missing unless the counter in use goes all the way around between two accepted calls to the writer, of whatever kind.
+9. No two features print alike, and no two components do.
 
 ## Other rules
 - An acquire in a slot that's still open ends the earlier request there, and lists it as never released.
@@ -25,6 +25,7 @@
 - A request that began during an overflow counts from the overflow's end.
 - Outside an overflow, a flush writes no record, and its ticks go into the next one. It only logs a tick if they might outgrow the format's 63 bits.
 - Picocoulombs that don't divide evenly go one each to the features with the oldest open requests.
+- Both readers accept names that are shared. A feature isn't numbered for being named like a component, or `idle` or `total`.
 - Features with equal charge are ranked in the header's order.
 - Unreleased requests share a row of the report if they have the same feature, component, slot and ending. The row has their count, the first one's start and their total time.
 - `compare` compares the header, each record in ticks, and where and why reading stops, since the old reader doesn't join the clocks.

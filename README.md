@@ -18,6 +18,8 @@ The report begins:
        1  weather                      37,837,058,463,500  10.510   48.0%
        2  workout                      12,504,230,127,500   3.473   15.9%
 
+Features that have exactly the same name are printed with their numbers in the header, counting from 0, as in `alarm (0)` and `alarm (2)`. So are components.
+
 The exit code is 1 if the trace is damaged, in which case the part before the damage is still shown. It's 2 for a bad argument or file, 3 if output was lost, and 4 if the readers differ. A closed pipe, as after `| head`, ends it quietly with 141. `demo` never replaces a file.
 
 ## How charge is divided
@@ -50,6 +52,9 @@ These hold whenever the code returns an answer. Those about charge, requests and
 **Time**
 - Time never runs backward, and is the ticks counted on the two clocks, rounded down to a microsecond just once. The fast clock counts while the processor is on, and the slow one otherwise.
 - Each record that's read becomes one event, in order. The exception is a record that takes the time to 2^63 microseconds (292,000 years), which is damage.
+
+**Names**
+- In the names that `report`, `stretches` and `events` print from, no two features are alike, and no two components are. Each is the header's name, with its number just if another of its kind has that name.
 
 **Damage**
 - `report`, `stretches`, `events` and `compare` only succeed if the file is a header and complete records, the last of them `end`, and all of it was read. No such file can be cut short, at any byte, and still be one. This goes by the sizes of the parts, and not by whether their values are allowed.

@@ -1,19 +1,19 @@
 // The lines of the commands that list a trace from start to end.
 import ./clocks { Event }
+import ./labels { Labels }
 import ./ledger { Cause }
 import ./stretches { Stretch }
-import ./trace { Header }
 import ./units { picocoulombs, seconds }
 
 // The seconds of a month fit in this many columns.
 const time_width = 14
 const charge_width = 19
 
-pub fn event_line(header: Header, event: Event) -> Text {
+pub fn event_line(labels: Labels, event: Event) -> Text {
   what = match event.change {
-    :level(component, level) => "{header.components[component].name} goes to level {level}"
+    :level(component, level) => "{labels.components[component]} goes to level {level}"
     :acquire(slot, feature, component) =>
-      "{header.features[feature]} requests {header.components[component].name} in slot {slot}"
+      "{labels.features[feature]} requests {labels.components[component]} in slot {slot}"
     :release(slot) => "slot {slot} is released"
     :tick => "tick"
     :overflow(overflow) => "overflow: {overflow.dropped.with_noun("record", "records")} lost, until {seconds(event.until)}"
@@ -32,22 +32,22 @@ pub fn stretch_heading() -> Text {
   stretch_columns("from (s)", "until (s)", "picocoulombs", "responsible")
 }
 
-fn cause_text(header: Header, cause: Cause) -> Text {
+fn cause_text(labels: Labels, cause: Cause) -> Text {
   match cause {
-    :held(holders) => holders.map(feature => header.features[feature]).join(", ")
+    :held(holders) => holders.map(feature => labels.features[feature]).join(", ")
     :idle => "idle"
     :unrequested => "unknown (no request)"
     :lost => "unknown (lost to overflow)"
   }
 }
 
-pub fn stretch_line(header: Header, stretch: Stretch) -> Text {
+pub fn stretch_line(labels: Labels, stretch: Stretch) -> Text {
   responsible = match stretch.activity {
-    :lost => cause_text(header, :lost)
-    :known([]) => cause_text(header, :idle)
+    :lost => cause_text(labels, :lost)
+    :known([]) => cause_text(labels, :idle)
     :known(uses) => uses
       .map(use => {
-        "{header.components[use.component].name} at {use.level}: {cause_text(header, use.cause)}"
+        "{labels.components[use.component]} at {use.level}: {cause_text(labels, use.cause)}"
       })
       .join("; ")
   }

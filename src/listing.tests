@@ -21,9 +21,10 @@ test "each event's line says what the firmware logged" (seed: u64) {
 
   bytes = recording.trace()
   var timeline = Timeline.open(bytes)
+  labels = Labels(timeline.header())
   for what in expected + ["end"] {
     event = timeline.next() else panic("an event is missing")
-    line = event_line(timeline.header(), event)
+    line = event_line(labels, event)
     expect model.unpadded(line) == "{model.seconds(event.at)} {what}"
   }
 }

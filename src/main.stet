@@ -5,6 +5,7 @@ import system
 import ./compare
 import ./demo
 import ./framing { is_whole }
+import ./labels { Labels }
 import ./listing
 import ./meter { Meter }
 import ./reader { Reader }
@@ -74,20 +75,21 @@ fn print_report(edit timeline: Timeline) {
 
   var meter = Meter(timeline.header())
   while timeline.next() is some(event) { meter.apply(event) }
-  print(report.report(timeline.header(), meter, is_damaged: timeline.damage is not none))
+  print(report.report(Labels(timeline.header()), meter, is_damaged: timeline.damage is not none))
 }
 
 fn print_stretches(edit timeline: Timeline) {
-  header = copy timeline.header()
+  labels = Labels(timeline.header())
   with_output(add => {
     add(listing.stretch_heading())
-    stretches.each_stretch(edit timeline, stretch => add(listing.stretch_line(header, stretch)))
+    stretches.each_stretch(edit timeline, stretch => add(listing.stretch_line(labels, stretch)))
   })
 }
 
 fn print_events(edit timeline: Timeline) {
+  labels = Labels(timeline.header())
   with_output(add => {
-    while timeline.next() is some(event) { add(listing.event_line(timeline.header(), event)) }
+    while timeline.next() is some(event) { add(listing.event_line(labels, event)) }
   })
 }
 

@@ -48,6 +48,7 @@ fn Input.count(edit self, least: u8, most: u8) -> u8 {
 }
 
 fn Input.name(edit self) -> Text {
+  claim if succeeds { not result.has(' ') }
   claim if succeeds {
     (old @rest).size > 0 and after_bytes(old @rest, 1 + (old @rest)[0]) == @rest
   }
@@ -66,6 +67,7 @@ fn Input.name(edit self) -> Text {
 
 fn Input.header(edit self) -> Header {
   claim if succeeds { after_header(old @rest) == @rest }
+  claim if succeeds { result.has_no_spaces() }
 
   @rest = @rest.strip_prefix(magic) else fail Problem.not_a_trace
   fast_hz = Rate.of(@le32()) else fail Problem.bad_header
@@ -142,6 +144,7 @@ pub type Reader {
   input: Input,
   has_ended: Bool = false,
 }
+  claim @header.has_no_spaces()
   claim @input.rest.size <= @bytes.size
   claim is_whole(@bytes)
     == if @has_ended { @input.rest.is_empty() } else { runs_to_end(@input.rest) }

@@ -1,17 +1,18 @@
 // Ranks the features by charge, and lists the requests that were never released.
 import unicode
 import ./clocks { Time }
+import ./labels { Labels }
 import ./ledger { Charge, Ledger }
 import ./meter { Meter }
 import ./requests { Request }
-import ./trace { ComponentId, FeatureId, Header, Slot }
+import ./trace { ComponentId, FeatureId, Slot }
 import ./units { milliamp_hours, percent, picocoulombs, seconds }
 
 data Row { name: Str, charge: Charge }
 
 // The features, costliest first, and then the other causes.
-fn rows_of(header: Header, ledger: Ledger) -> List<Row> {
-  require header.features.size == ledger.features.size
+fn rows_of(labels: Labels, ledger: Ledger) -> List<Row> {
+  require labels.features.size == ledger.features.size
   claim result.sum(row => row.charge) == ledger.total
   claim result.size == ledger.features.size + 3
   claim every rank in 1..ledger.features.size { result[rank - 1].charge >= result[rank].charge }
@@ -19,14 +20,14 @@ fn rows_of(header: Header, ledger: Ledger) -> List<Row> {
   // Each feature has one row, with its own name and its own charge, and so has each other cause.
   spec count = ledger.features.size
   claim is_permutation(result[..count], range_list(0, count)
-    .map(feature => Row { name: header.features[feature], charge: ledger.features[feature] }))
+    .map(feature => Row { name: labels.features[feature], charge: ledger.features[feature] }))
   claim result[count] == Row { name: "idle", charge: ledger.idle }
   claim result[count + 1] == Row { name: "unknown: on with no request", charge: ledger.unrequested }
   claim result[count + 2] == Row { name: "unknown: lost to overflow", charge: ledger.lost }
 
   var rows = List<Row>()
   for feature, charge in ledger.features {
-    rows.push(Row { name: header.features[feature], charge })
+    rows.push(Row { name: labels.features[feature], charge })
   }
 
   rows.sort_by(row => -row.charge)
@@ -36,9 +37,9 @@ fn rows_of(header: Header, ledger: Ledger) -> List<Row> {
   rows
 }
 
-fn charge_table(header: Header, ledger: Ledger) -> Text {
+fn charge_table(labels: Labels, ledger: Ledger) -> Text {
   var cells: List<List<Text>> = [["rank", "cause", "picocoulombs", "mAh", "share"]]
-  for place, row in rows_of(header, ledger) + [Row { name: "total", charge: ledger.total }] {
+  for place, row in rows_of(labels, ledger) + [Row { name: "total", charge: ledger.total }] {
     cells.push([
       if place < ledger.features.size { "{place + 1}" } else { "" },
       row.name,
@@ -66,7 +67,7 @@ fn Unreleased.add(edit self, request: Request, until: Time, ending: Str) {
 }
 
 // The row that was held longest is first.
-fn Unreleased.rows(self, header: Header) -> Text {
+fn Unreleased.rows(self, labels: Labels) -> Text {
   if @tallies.is_empty() { return "" }
   var cells: List<List<Text>> = [
     ["feature", "component", "slot", "times", "first (s)", "held (s)", "until"],
@@ -75,8 +76,8 @@ fn Unreleased.rows(self, header: Header) -> Text {
   for entry in @tallies.entry_list().sorted_by(entry => -entry.value.held) {
     (kind, tally) = (entry.key, entry.value)
     cells.push([
-      header.features[kind.feature],
-      header.components[kind.component].name,
+      labels.features[kind.feature],
+      labels.components[kind.component],
       "{kind.slot}",
       "{tally.count}",
       seconds(tally.first),
@@ -88,29 +89,29 @@ fn Unreleased.rows(self, header: Header) -> Text {
   unicode.format_table(cells, [:left, :left, :right, :right, :right, :right, :left])
 }
 
-fn request_sections(header: Header, meter: Meter) -> Text {
+fn request_sections(labels: Labels, meter: Meter) -> Text {
   requests = meter.requests
   var leaked = Unreleased {}
   for leak in requests.leaks {
     leaked.add(leak.request, leak.until, leak.reason.description)
   }
 
-  text = "Requests never released: {requests.leaks.size}\n{leaked.rows(header)}"
+  text = "Requests never released: {requests.leaks.size}\n{leaked.rows(labels)}"
   if requests.open.is_empty() { return text }
 
   // The end record leaves none open, so these are only in a damaged trace.
   var open = Unreleased {}
   for request in requests.open { open.add(request, meter.now, "the damage") }
-  "{text}\nRequests open where the trace breaks off: {requests.open.size}\n{open.rows(header)}"
+  "{text}\nRequests open where the trace breaks off: {requests.open.size}\n{open.rows(labels)}"
 }
 
-pub fn report(header: Header, meter: Meter, is_damaged: Bool) -> Text {
+pub fn report(labels: Labels, meter: Meter, is_damaged: Bool) -> Text {
   extent = if is_damaged { "The trace is damaged. What can be read" } else { "The trace" }
   """
     {extent} lasts {seconds(meter.now)} s, with {seconds(meter.lost_time)} s lost to overflow.
 
-    {charge_table(header, meter.ledger)}
-    {request_sections(header, meter)}
+    {charge_table(labels, meter.ledger)}
+    {request_sections(labels, meter)}
     Requests that ended in an overflow: {meter.requests.ended_in_overflow}
     Releases with no open request: {meter.requests.stray_releases}
 

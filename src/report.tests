@@ -3,13 +3,14 @@ import ./model { Model }
 import ./requests { Leak }
 import ./samples { Step }
 import ./timeline { Timeline }
+import ./trace { Header }
 
 // The lines of the report's paragraphs: its length, the charge, the leaks, any requests that are
 // open where it breaks off, and the counts.
 fn paragraphs(bytes: [u8]) -> List<List<Text>> {
   var timeline = Timeline.open(bytes), meter = Meter(timeline.header())
   while timeline.next() is some(event) { meter.apply(event) }
-  text = report(timeline.header(), meter, is_damaged: timeline.damage is not none)
+  text = report(Labels(timeline.header()), meter, is_damaged: timeline.damage is not none)
   text.split_text("\n\n").map(paragraph => paragraph.lines().map(line => model.unpadded(line)))
 }
 
@@ -62,7 +63,11 @@ fn expect_requests(paragraph: [Text], title: Str, header: Header, all: [Leak], l
   rows = paragraph[if all.is_empty() { 1 } else { 2 }..]
   expect rows.sorted() == expected_rows.sorted()
 
-  held_times = rows.filter_map(row => row.words().list()[5].replace(".", "").to_int())
+  held_times = rows.filter_map(row => {
+    cells = row.replace(" (", "(").words().list()  // A namesake's number is part of its cell.
+    cells[5].replace(".", "").to_int()
+  })
+
   expect held_times.size == rows.size and held_times.reversed().is_sorted()
 }
 

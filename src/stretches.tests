@@ -1,4 +1,5 @@
 import ./generated
+import ./labels { Labels }
 import ./listing
 import ./model { Model }
 import ./samples { Script }
@@ -29,8 +30,8 @@ test "each printed stretch has the model's times, charge and names" (seed: u64) 
   recording = generated.recording(seed)
   bytes = recording.trace()
   var timeline = Timeline.open(bytes), lines = List<Text>()
-  header = copy timeline.header()
-  each_stretch(edit timeline, stretch => lines.push(listing.stretch_line(header, stretch)))
+  labels = Labels(timeline.header())
+  each_stretch(edit timeline, stretch => lines.push(listing.stretch_line(labels, stretch)))
 
   expect lines.map(line => model.unpadded(line)) == Model.of(recording).stretches.map(stretch => {
     times = "{model.seconds(stretch.from)} {model.seconds(stretch.until)}"

@@ -17,6 +17,11 @@ pub data Component { name: Text, microamps: [u32; 4] }
 pub data Header { fast_hz: Rate, slow_hz: Rate, components: List<Component>, features: List<Text> }
   where 1 <= components.size <= max_components and features.size <= max_features
 
+pub spec fn Header.has_no_spaces(self) -> Bool {
+  @features.all(name => not name.has(' '))
+    and @components.all(component => not component.name.has(' '))
+}
+
 pub data Overflow {
   fast_ticks: Number,
   slow_ticks: Number,
