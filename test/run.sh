@@ -73,8 +73,10 @@ expect_text out 'The trace is damaged'
 expect_text err 'the trace is cut short'
 
 if [ -c /dev/full ]; then
-  expect_exit 3 sh -c '"$0" report cut.wpt > /dev/full' "$PROGRAM"
-  expect_text err 'the output is incomplete'
+  for arguments in 'report cut.wpt' --help 'report --help' 'demo -h' 'help events'; do
+    expect_exit 3 sh -c '"$0" $1 > /dev/full' "$PROGRAM" "$arguments"
+    expect_text err 'the output is incomplete'
+  done
 fi
 
 echo 'some text' > text
