@@ -135,6 +135,12 @@ fn main() -> u8 {
   claim if run failed _ { result != 0 }
   claim run called or cli.report called
 
+  // All output goes through with_output, which notices if it's lost. So cli can't print the help.
+  claim never uses Stdout except [with_output, cli.read, cli.report]
+  claim before cli.read(prints_help: prints_help) { not prints_help }
+  claim before cli.report(stop) { stop.reason is not :help }
+  claim if with_output failed _ { result == 3 }
+
   command = cli.read<Command>("watchtrace") catch e { return cli.report(e) }
   run(command) catch failure {
     return match failure {
