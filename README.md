@@ -20,7 +20,7 @@ The report begins:
 
 Features that have exactly the same name are printed with their numbers in the header, counting from 0, as in `alarm (0)` and `alarm (2)`. So are components.
 
-The exit code is 1 if the trace is damaged, in which case the part before the damage is still shown. It's 2 for a bad argument or file, 3 if output was lost, and 4 if the readers differ. A closed pipe, as after `| head`, ends it quietly with 141. `demo` never replaces a file.
+The exit code is 1 if the trace is damaged, in which case the part before the damage is still shown. It's 2 for a bad argument or file, 3 if output or help was lost, and 4 if the readers differ. A closed pipe, as after `| head`, ends it quietly with 141. `demo` never replaces a file.
 
 ## How charge is divided
 A component's charge is its level's current, from the trace's header, times the microseconds that it spent there. That's a whole number of picocoulombs. The mAh and shares are rounded for reading, so they may not add up.

@@ -57,6 +57,10 @@ fn with_output(fill: fn(fn([u8]) fails io.Error) fails io.Error) {
 
 fn print(text: Str) { with_output(add => add(text)) }
 
+fn print_help(lines: [LogLine]) {
+  with_output(add => for line in lines { add("{line}\n") })
+}
+
 // Lets `show` print what can be read of the trace, and then fails if the rest is damaged.
 fn show_trace(file: cli.File, show: fn(edit Timeline) fails Failure) {
   bytes = read_trace(file)
@@ -131,25 +135,32 @@ fn report_error(exit_code: u8, message: Str) -> u8 {
   io.report(exit_code, "watchtrace: {system.unquoted_line(message)}")
 }
 
+fn report_failure(failure: Failure) -> u8 {
+  match failure {
+    :damaged(damage) => report_error(1, "byte {damage.offset}: {damage.problem.message}")
+    :file_failed(message) => report_error(2, message)
+    :output_lost(message) => report_error(3, "the output is incomplete: {message}")
+    :readers_differ => 4
+  }
+}
+
 fn main() -> u8 {
   claim if run failed _ { result != 0 }
-  claim run called or cli.report called
+  claim run called or cli.report called or print_help called
+  claim after cli.read(_, _, _, _, _) returned _ { run called }
 
-  // All output goes through with_output, which notices if it's lost. So cli can't print the help.
-  claim never uses Stdout except [with_output, cli.read, cli.report]
+  // All output goes through io.with_stdout, which notices if it's lost. So cli can't print help.
+  claim never uses Stdout except [io.with_stdout, cli.read, cli.report]
   claim before cli.read(prints_help: prints_help) { not prints_help }
   claim before cli.report(stop) { stop.reason is not :help }
-  claim if with_output failed _ { result == 3 }
+  claim if io.with_stdout failed _ { result == 3 }
 
-  command = cli.read<Command>("watchtrace") catch e { return cli.report(e) }
-  run(command) catch failure {
-    return match failure {
-      :damaged(damage) => report_error(1, "byte {damage.offset}: {damage.problem.message}")
-      :file_failed(message) => report_error(2, message)
-      :output_lost(message) => report_error(3, "the output is incomplete: {message}")
-      :readers_differ => 4
-    }
+  command = cli.read<Command>("watchtrace", prints_help: false) catch stop {
+    if stop.reason is not :help { return cli.report(stop) }
+    print_help(stop.help) catch failure { return report_failure(failure) }
+    return 0
   }
 
+  run(command) catch failure { return report_failure(failure) }
   0
 }

@@ -440,6 +440,19 @@ test "a missing file or command is refused" with scenarios {
   })
 }
 
+test "help is for the command that was given" with scenarios {
+  stdout = """
+    usage: watchtrace demo [options] NEW-TRACE
+    record a made-up watch with the old C writer
+      --hours N  how long to record (1 to 8760) (24 by default)
+      -h, --help
+
+    """
+  with_trace([], () => {
+    expect run_command(each("demo --help", "demo new -h", "help demo")) == CommandResult { stdout }
+  })
+}
+
 test "a read that fails isn't taken for damage" with scenarios {
   with_trace(samples.every_kind(), () => {
     Disk.read_at_yielding.answer_next(:failed(:denied))
@@ -450,7 +463,7 @@ test "a read that fails isn't taken for damage" with scenarios {
 
 test "a reader that goes away ends the tool with 141" with scenarios {
   with_trace(samples.every_kind(), () => {
-    process = start_command("compare trace")
+    process = start_command(each("compare trace", "--help"))
     process.close_output()
     expect process.wait_for_exit(1m) == 141
   })
