@@ -1,12 +1,5 @@
 # Notes
 
-## Open questions
-- **There's no real watch to copy.** The spec gives no format, so FORMAT.md is our own. A trace carries its own table of currents.
-- **How do features share a component?** Equally, however many requests each has open. A feature that only joined a radio that was on anyway pays as much as the one that turned it on.
-- **Must times match a wall clock?** The trace doesn't say how far into a slow tick a sleep began, or how far off the fast clock is, so we trust the ticks and the header's rates. Each sleep can be off by up to one slow tick, which for the demo's very regular watch comes to 1.6 s a day. Doing better would need the slow counter in each record that starts a sleep.
-- **Is a checksum wanted?** The format has none, so a changed byte that still makes a valid record isn't noticed by either reader. That's about five in six of the one-bit changes to a demo trace. Nor do they refuse an overflow that drops no records, or that keeps a slot with no open request.
-- **Should a request whose slot is reused in lost time be listed as never released?** The writer sees that happen, but the overflow record can't say so, and the request only counts as one that ended in an overflow. Listing it would take a second mask in that record.
-
 ## Rules that must always hold
 1. The charge of the features, idle use and unknown causes adds up exactly to the total, in whole units.
 2. A feature is never charged outside its own requests.
@@ -19,6 +12,9 @@
 9. No two features print alike, and no two components do.
 
 ## Other rules
+- The format stays as the prototype writes it, with no checksum, second mask or extra counter. The ticks, and the header's rates and currents, are taken on trust.
+- Neither reader refuses an overflow that drops no records, or that keeps a slot with no open request.
+- Features share a component equally, however many requests each has open. One that joined a radio that was on anyway pays as much as the one that turned it on.
 - An acquire in a slot that's still open ends the earlier request there, and lists it as never released.
 - A request that's open at the trace's `end` record was never released, however young it is. A trace that breaks off before that record blames no request for being open.
 - A release with no open request changes nothing, and is counted.

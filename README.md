@@ -34,6 +34,12 @@ A component's charge is its level's current, from the trace's header, times the 
 
 The charge for lost time is an estimate, since the trace only says how long the watch ran and how long it slept. An overflow's running part is what its fast ticks alone add to the joined time, in whole microseconds, and the rest is asleep. Asleep, the processor is costed at level 0. Running, it's costed at its last known level, or at level 1 if that is 0. The other components stay at their last known levels.
 
+## Limits
+- Exit code 0 means that a trace is well formed, and not that it's unchanged. There's no checksum, and most one-bit changes pass.
+- Times come from the ticks, and can drift from a wall clock by up to a slow tick for each sleep. The demo's watch gains 1.6 s a day.
+- A request whose slot is reused in lost time only counts as ended in an overflow. It isn't listed as never released.
+- `demo` and `compare` can't start their C code under a very small limit on file size, such as `ulimit -f 1`.
+
 ## What's proved
 These hold whenever the code returns an answer. Those about charge, requests and time are proved for the start of a trace and for each event, given the values that the reader decoded.
 
@@ -53,7 +59,8 @@ These hold whenever the code returns an answer. Those about charge, requests and
 - Time never runs backward, and is the ticks counted on the two clocks, rounded down to a microsecond just once. The fast clock counts while the processor is on, and the slow one otherwise.
 - Each record that's read becomes one event, in order. The exception is a record that takes the time to 2^63 microseconds (292,000 years), which is damage.
 
-**Names**
+**Output**
+- If the output or the help can't be written, the exit code is 3, unless a closed pipe has ended the program first.
 - In the names that `report`, `stretches` and `events` print from, no two features are alike, and no two components are. Each is the header's name, with its number just if another of its kind has that name.
 
 **Damage**
@@ -65,7 +72,7 @@ These hold whenever the code returns an answer. Those about charge, requests and
 - That `compare` notices a difference.
 - Each stretch's charge, the order of features with equal charge, the grouping of unreleased requests into rows, the report's last two counts, and all printing.
 - That the proved parts work together over a whole trace. A model of the watch checks that, from the C writer's calls to the printed report and stretches, on watches with up to 16 components, 64 features and 64 slots, and any rates and currents.
-- All of the C code. It runs in a sandbox with no files and no network.
+- All of the C code, including that the writer keeps time across flushes. It runs in a sandbox with no files and no network.
 
 ## What's checked at run time
 Past the reader and the clocks, the code isn't proved free of panics. An index or a sum that's out of range, or an event that's out of order, would stop the program. Tests run every command on traces with changed bytes.
