@@ -2,14 +2,16 @@
 
 ## Rules that must always hold
 1. The charge of the features, idle use and unknown causes adds up exactly to the total, in whole units.
-2. A feature is never charged outside its own requests.
-3. Time lost to a buffer overflow is always marked unknown, and so is all of its charge.
+2. A feature is never charged outside its own requests, in any window.
+3. Time lost to a buffer overflow is always marked unknown, and so is all of its charge, in any window.
 4. Time never runs backward, and none of the recorded ticks is lost to rounding, however often the watch changes clocks.
-5. Every request that the trace shows was never released is listed, and no request is blamed for a release that was lost.
+5. Every request that the trace shows was never released is listed, in each window that it began in or was held in. No request is blamed for a release that was lost, or that comes after the window.
 6. The new reader reads every file as the old one does, and a trace that's cut short never passes for a whole one.
 7. The processor is never costed as on for time that the trace says it slept.
 8. No time goes missing unless the counter in use goes all the way around between two accepted calls to the writer, of whatever kind.
 9. No two features print alike, and no two components do.
+10. Windows that meet add up exactly, cause by cause, to the window that spans them, and so to the whole trace.
+11. Each line of `periods` agrees with `report` on that period.
 
 ## Other rules
 - The format stays as the prototype writes it, with no checksum, second mask or extra counter. The ticks, and the header's rates and currents, are taken on trust.
@@ -23,8 +25,13 @@
 - Picocoulombs that don't divide evenly go one each to the features with the oldest open requests.
 - Both readers accept names that are shared. A feature isn't numbered for being named like a component, or `idle` or `total`.
 - Features with equal charge are ranked in the header's order.
-- Unreleased requests share a row of the report if they have the same feature, component, slot and ending. The row has their count, the first one's start and their total time.
+- Unreleased requests share a row of the report if they have the same feature, component, slot and ending. The row has their count, the first one's real start and their total time in the window. A request that the window doesn't list has no part in the row, not even as its first.
 - `compare` compares the header, each record in ticks, and where and why reading stops, since the old reader doesn't join the clocks.
 - A record that takes the time to 2^63 microseconds is damage to every command but `compare`.
 - A stretch names a component's holders in the order of their oldest open requests. A change in that order starts a new stretch, even if the holders are the same.
 - A stretch's charge is the whole watch's, including the components that are resting.
+- `report` prints the window's line if either option is given, even `--from 0`.
+- A `--to` exactly at the trace's end leaves out the events and requests that begin at that moment. A later one takes them in, though `report` prints the same `until` for both.
+- If no request that's open where the trace breaks off is in the window, `report` leaves out that section.
+- With `--from` exactly at the end, `stretches` and `periods` print just their headings.
+- A bad time or window is refused before the file is opened. If the header is damaged, only that is reported, whatever `--from` is.
