@@ -13,20 +13,32 @@ import ./report
 import ./stretches
 import ./timeline { Timeline }
 import ./trace { Damage }
+import ./typed_time { TypedTime }
+import ./window { Window }
 
 // Reads a smartwatch's power trace.
 type Command =
   | report(trace: cli.File)  // rank the features by charge, and list requests never released
   | stretches(trace: cli.File)  // list who is responsible for each stretch of time
-  | events(trace: cli.File)  // list the events, with their times in seconds
+  | events(trace: cli.File, Edges)  // list the events, with their times in seconds
   | compare(trace: cli.File)  // check this reader's events against the old C reader's
   | demo(new_trace: cli.File, Demo)  // record a made-up watch with the old C writer
+
+data Edges {
+  from: TypedTime?,  // start at this time, such as 90 (seconds), 22m, 1.5h or 2d (0 by default)
+  to: TypedTime?,    // stop just before this time
+}
+  where if to is some(end) { end.micros > (from?.micros else 0) },
+    "--to has to be after the window's start"
+
+fn Edges.window(self) -> Window { Window { from: @from?.micros else 0, to: @to?.micros } }
 
 data Demo {
   hours: demo.Hours = 24,  // how long to record
 }
 
 Command is cli.Cli
+Edges is cli.Cli { from as "--from T", to as "--to T" }
 Demo is cli.Cli { hours as "--hours N" }
 
 type Failure = damaged(Damage) | file_failed(Text) | output_lost(Text) | readers_differ
@@ -90,10 +102,12 @@ fn print_stretches(edit timeline: Timeline) {
   })
 }
 
-fn print_events(edit timeline: Timeline) {
+fn print_events(edit timeline: Timeline, window: Window) {
   labels = Labels(timeline.header())
   with_output(add => {
-    while timeline.next() is some(event) { add(listing.event_line(labels, event)) }
+    while timeline.next() is some(event) {
+      if window.meets(event.at, event.until) { add(listing.event_line(labels, event)) }
+    }
   })
 }
 
@@ -125,7 +139,8 @@ fn run(command: Command) {
   match command {
     :report(file) => show_trace(file, print_report)
     :stretches(file) => show_trace(file, print_stretches)
-    :events(file) => show_trace(file, print_events)
+    :events(file, edges) =>
+      show_trace(file, (edit timeline) => print_events(edit timeline, edges.window()))
     :compare(file) => print_comparison(read_trace(file))
     :demo(file, options) => save_demo(file.path(), options.hours)
   }

@@ -233,6 +233,49 @@ test "events lists what comes before damage, and then reports it" with scenarios
   })
 }
 
+// It's lost from 1.015 s until 2.025 s, with the processor running for 0.01 s of that.
+fn one_overflow() -> List<u8> {
+  records = concat([
+    [0x20, 100, 0x40, 0, 0, 0, 0x11, 0, 0x41, 0, 1, 1],
+    [0xc2, 0x96, 1, 100, 100, 7, 4, 0, 0, 0, 2, 0, 0, 0, 0, 0, 0, 0],
+    [0x21, 50, 0x01, 50, 0x10, 100],
+  ])
+  samples.with_records(radio_watch(10_000, 100), records)
+}
+
+test "events lists those in a window, and an overflow that reaches into it" with scenarios {
+  overflow = "      1.015000  overflow: 7 records lost, until 2.025000\n"
+  level = "      2.525000  radio goes to level 2\n"
+  (edges, stdout) = each(
+    ("--from 1.5 --to 3.025", "{overflow}{level}"),
+    ("--from 2.025 --to 2.525001", "{level}"),
+    ("--from 1.015 --to 1.015001", "{overflow}"),
+    ("--from 1.5 --to 1.6", "{overflow}"),
+    ("--from 1.000001 --to 1.015", ""),
+    ("--to 1", ""),
+    ("--from 4.025", "      4.025000  cpu goes to level 1\n"),
+  )
+  with_trace(one_overflow(), () => {
+    expect run_command("events trace {edges}") == unfinished(one_overflow(), stdout)
+  })
+}
+
+test "a bad time or window is refused" with scenarios {
+  command = "events"
+  (edges, complaint) = each(
+    ("--from 1.5x", "must be a time"),
+    ("--to -1", "must be a time"),
+    ("--to 9223372036854.775808", "must be a time"),
+    ("--from 2m --to 120s", "--to has to be after"),
+    ("--from 2 --to 1", "--to has to be after"),
+    ("--to 0", "--to has to be after"),
+  )
+  with_trace(one_overflow(), () => {
+    outcome = run_command("{command} trace {edges}")
+    expect outcome.exit_code == 2 and outcome.stdout == "" and outcome.stderr.contains(complaint)
+  })
+}
+
 // Two features are named alarm, and two components and a feature are named led.
 fn namesakes() -> List<u8> {
   led = Component { name: "led", microamps: [1, 100, 2560, 5200] }

@@ -1,0 +1,23 @@
+// The part of a trace's time that a command looks at.
+must not panic
+
+import ./clocks { Time }
+
+// It includes `from`, and not `to`. With no `to`, it includes even the last time that can be
+// counted.
+pub data Window { from: Time = 0, to: Time? = none } where if to is some(end) { from < end }
+
+// No trace lasts past the largest Time, so no time is lost by stopping there.
+pub fn Window.end(self) -> Time { @to else Int.max_value() }
+
+pub fn Window.has(self, time: Time) -> Bool { @from <= time and (@to is none or time < @end()) }
+
+// How much of this time is in the window.
+pub fn Window.overlap(self, from: Time, until: Time) -> Time {
+  max(min(until, @end()) - max(from, @from), 0)
+}
+
+// Whether an event or a request begins in the window, or lasts for some of its time.
+pub fn Window.meets(self, from: Time, until: Time) -> Bool {
+  @has(from) or @overlap(from, until) > 0
+}
