@@ -2,6 +2,7 @@
 import cli
 import io
 import system
+import ./clocks { Time }
 import ./compare
 import ./demo
 import ./framing { is_whole }
@@ -14,6 +15,7 @@ import ./stretches
 import ./timeline { Timeline }
 import ./trace { Damage }
 import ./typed_time { TypedTime }
+import ./units { seconds }
 import ./window { Window }
 
 // Reads a smartwatch's power trace.
@@ -41,7 +43,12 @@ Command is cli.Cli
 Edges is cli.Cli { from as "--from T", to as "--to T" }
 Demo is cli.Cli { hours as "--hours N" }
 
-type Failure = damaged(Damage) | file_failed(Text) | output_lost(Text) | readers_differ
+type Failure =
+  | damaged(Damage)
+  | starts_past_end(length: Time, damage: Damage?)
+  | file_failed(Text)
+  | output_lost(Text)
+  | readers_differ
 
 // Reads all of a trace, but only the start of any other file, which might be huge or endless.
 fn read_if_trace(path: Path) -> List<u8> {
@@ -73,11 +80,22 @@ fn print_help(lines: [LogLine]) {
   with_output(add => for line in lines { add("{line}\n") })
 }
 
-// Lets `show` print what can be read of the trace, and then fails if the rest is damaged.
-fn show_trace(file: cli.File, show: fn(edit Timeline) fails Failure) {
+// Reads ahead in a copy of the timeline, so that nothing has been printed if the start is refused.
+fn check_start(take ahead: Timeline, start: Time) {
+  var length: Time = 0
+  while length < start {
+    event = ahead.next() else fail Failure.starts_past_end(length, ahead.damage)
+    length = event.until
+  }
+}
+
+// Lets `show` print what can be read of the window, and then fails if any of the trace is damaged.
+fn show_trace(file: cli.File, edges: Edges, show: fn(edit Timeline, Window) fails Failure) {
   bytes = read_trace(file)
   var timeline = Timeline.open(bytes) catch damage { fail Failure.damaged(damage) }
-  show(edit timeline)
+  window = edges.window()
+  check_start(timeline, window.from)
+  show(edit timeline, window)
   if timeline.damage is some(damage) { fail Failure.damaged(damage) }
 }
 
@@ -137,10 +155,17 @@ fn run(command: Command) {
   }
 
   match command {
-    :report(file) => show_trace(file, print_report)
-    :stretches(file) => show_trace(file, print_stretches)
-    :events(file, edges) =>
-      show_trace(file, (edit timeline) => print_events(edit timeline, edges.window()))
+    :report(file) => show_trace(
+      file,
+      Edges { from: none, to: none },
+      (edit timeline, _) => print_report(edit timeline),
+    )
+    :stretches(file) => show_trace(
+      file,
+      Edges { from: none, to: none },
+      (edit timeline, _) => print_stretches(edit timeline),
+    )
+    :events(file, edges) => show_trace(file, edges, print_events)
     :compare(file) => print_comparison(read_trace(file))
     :demo(file, options) => save_demo(file.path(), options.hours)
   }
@@ -150,9 +175,17 @@ fn report_error(exit_code: u8, message: Str) -> u8 {
   io.report(exit_code, "watchtrace: {system.unquoted_line(message)}")
 }
 
+fn report_damage(damage: Damage) -> u8 {
+  report_error(1, "byte {damage.offset}: {damage.problem.message}")
+}
+
 fn report_failure(failure: Failure) -> u8 {
   match failure {
-    :damaged(damage) => report_error(1, "byte {damage.offset}: {damage.problem.message}")
+    :damaged(damage) => report_damage(damage)
+    :starts_past_end(length, damage) => {
+      code = report_error(2, "--from is past the end: what can be read lasts {seconds(length)} s")
+      if damage is some(found) { report_damage(found) } else { code }
+    }
     :file_failed(message) => report_error(2, message)
     :output_lost(message) => report_error(3, "the output is incomplete: {message}")
     :readers_differ => 4

@@ -276,6 +276,28 @@ test "a bad time or window is refused" with scenarios {
   })
 }
 
+test "a window can't start past the end, and the refusal says where that is" with scenarios {
+  command = "events"
+  stderr = "watchtrace: --from is past the end: what can be read lasts 8.000000 s\n"
+  with_trace(leaky_radio(), () => {
+    expect run_command("{command} trace --from {each("8.000001", "1d --to 2d")}")
+      == CommandResult { exit_code: 2, stderr }
+    expect run_command("{command} trace --from 8").exit_code == 0
+  })
+}
+
+test "a window that starts past damage is refused, and the damage is reported" with scenarios {
+  command = "events"
+  stderr = """
+    watchtrace: --from is past the end: what can be read lasts 1.000000 s
+    watchtrace: byte 81: the trace is cut short
+
+    """
+  with_trace(leaky_radio()[..83], () => {
+    expect run_command("{command} trace --from 1.000001") == CommandResult { exit_code: 1, stderr }
+  })
+}
+
 // Two features are named alarm, and two components and a feature are named led.
 fn namesakes() -> List<u8> {
   led = Component { name: "led", microamps: [1, 100, 2560, 5200] }
