@@ -28,6 +28,22 @@ pub fn Ledger.new(feature_count: Size) -> Ledger {
   Ledger { features: List.filled(feature_count, Charge(0)) }
 }
 
+// What has been booked since this ledger stood at `earlier`.
+pub fn Ledger.since(self, earlier: Ledger) -> Ledger {
+  require @features.size == earlier.features.size
+
+  var features = List<Charge>()
+  for feature, charge in @features { features.push(charge - earlier.features[feature]) }
+
+  Ledger {
+    features,
+    idle: @idle - earlier.idle,
+    unrequested: @unrequested - earlier.unrequested,
+    lost: @lost - earlier.lost,
+    total: @total - earlier.total,
+  }
+}
+
 // The part of a charge that falls to a feature.
 pub spec fn share_of(feature: Int, charge: Int, holders: [FeatureId]) -> Int {
   // Nobody else pays, and no holder is a whole unit from an equal share, either way.

@@ -15,6 +15,19 @@ pub type Meter {
   pub readonly lost_time: Time = 0,
 } where 1 <= loads.size <= trace.max_components
 
+// What the watch used in a span of time.
+pub data Usage { from: Time, until: Time, lost_time: Time, ledger: Ledger }
+
+// What's left of this usage after an earlier one that began at the same time.
+pub fn Usage.since(self, earlier: Usage) -> Usage {
+  Usage {
+    from: earlier.until,
+    until: @until,
+    lost_time: @lost_time - earlier.lost_time,
+    ledger: @ledger.since(earlier.ledger),
+  }
+}
+
 pub fn Meter.new(header: Header) -> Meter {
   claim result.now == 0 and result.lost_time == 0 and result.ledger.total == 0
   claim result.requests.open.is_empty() and result.requests.leaks.is_empty()
@@ -146,6 +159,29 @@ pub fn Meter.apply(edit self, event: Event) {
 
   @requests.apply(event)
   @now = event.until
+}
+
+pub fn Meter.usage(self) -> Usage {
+  Usage { from: 0, until: @now, lost_time: @lost_time, ledger: @ledger }
+}
+
+// What the usage would be if the trace ended at this time, on the way to the next event's end.
+pub fn Meter.usage_until(self, time: Time, next: Event) -> Usage {
+  require @now <= next.at and @now <= time <= next.until
+
+  var trial = Meter { ..self, requests: @requests.just_open() }
+  trial.apply(cut_short(next, time))
+  trial.usage()
+}
+
+// The event that would stand in this one's place, if the trace ended at this time.
+fn cut_short(event: Event, time: Time) -> Event {
+  require time <= event.until
+
+  if time <= event.at { return Event { at: time, until: time, change: :tick } }
+  (length, so_far) = (event.until - event.at, time - event.at)
+  running = Int(i128(length - event.asleep) * so_far / length)
+  Event { ..event, until: time, asleep: so_far - running }
 }
 
 fn Meter.charge_for(edit self, duration: Time, is_lost: Bool) {

@@ -2,7 +2,7 @@ import ./generated
 import ./model { Model }
 import ./samples { Recording, Script, Step }
 import ./timeline { Timeline }
-import ./trace { Overflow }
+import ./trace { Change, Overflow }
 
 fn measure(bytes: [u8]) -> Meter {
   var timeline = Timeline.open(bytes), meter = Meter(timeline.header())
@@ -87,4 +87,46 @@ test "an overflow gives each of sixteen components its own level" {
   for other, load in meter.loads {
     expect load.level == if other == component { level } else { 0 }
   }
+}
+
+// Both components are on from the start, and three features share the radio.
+fn busy_meter() -> Meter {
+  var meter = Meter(samples.header())
+  changes: List<Change> = [
+    :level(0, 2),
+    :level(1, 1),
+    :acquire(0, 2, 1),
+    :acquire(1, 0, 1),
+    :acquire(2, 1, 1),
+  ]
+
+  for change in changes { meter.apply(Event { at: 0, until: 0, change }) }
+  meter
+}
+
+test "between events, each edge divides the charge as if the trace ended there" {
+  (meter, next) = (busy_meter(), Event { at: 9, until: 9, change: :release(0) })
+  (first, second) = (meter.usage_until(1, next), meter.usage_until(2, next))
+  expect first.ledger.features == [134, 133, 134]
+  expect second.ledger.features == [267, 267, 268]
+  expect second.since(first).ledger.features == [133, 134, 134]
+  expect second.since(first).ledger.total == 3001 + 401
+}
+
+test "inside an overflow, the running time is in proportion, and rounded down" {
+  overflow = Overflow { fast_ticks: 9, slow_ticks: 1, dropped: 1, levels: 0, kept: 0 }
+  next = Event { at: 100, until: 110, asleep: 7, change: :overflow(overflow) }
+  (so_far, running) = each((0, 0), (3, 0), (4, 1), (9, 2), (10, 3))
+  usage = busy_meter().usage_until(100 + so_far, next)
+  expect usage.lost_time == so_far
+  expect usage.ledger.lost == 401 * so_far + 3001 * running + 5 * (so_far - running)
+  expect usage.ledger.features.sum() == 401 * 100
+}
+
+test "an edge can fall inside the longest overflow" {
+  overflow = Overflow { fast_ticks: 1, slow_ticks: 1, dropped: 1, levels: 0, kept: 0 }
+  last = Int.max_value()
+  next = Event { at: 0, until: last, asleep: 1, change: :overflow(overflow) }
+  usage = busy_meter().usage_until(last - 1, next)
+  expect usage.ledger.lost == i128(last - 2) * (3001 + 401) + 5 + 401
 }

@@ -26,6 +26,9 @@ pub fn Requests.new() -> Requests {
   Requests {}
 }
 
+// Leaves out the history, which can be too long to copy often.
+pub fn Requests.just_open(self) -> Requests { Requests { open: @open } }
+
 // Whether the request stops counting at this change, in FORMAT.md's words.
 pub spec fn is_ended_by(request: Request, change: Change) -> Bool {
   match change {
