@@ -3,7 +3,9 @@
 import random { Rng }
 import ./old_writer { Action }
 import ./samples { Recording, Step }
+import ./timeline { Timeline }
 import ./trace { Component, Header }
+import ./window { Window }
 
 // Each limit comes up a quarter of the time.
 fn count(edit rng: Rng, least: Int, most: Int) -> Int {
@@ -71,6 +73,31 @@ pub fn recording(seed: u64) -> Recording {
 
   buffer_size = if rng.chance(0.25) { 60_000 } else { rng.below(120) }
   Recording { header: watch, steps, buffer_size: u16(buffer_size) }
+}
+
+// Windows that meet, and cover the trace. Their edges are at its events, a microsecond from them
+// and between them, and the last may stop at its end, after it or never.
+pub fn windows(bytes: [u8], seed: u64) -> List<Window> {
+  var timeline = Timeline.open(bytes), times: List<Int> = [0]
+  while timeline.next() is some(event) { times.extend([event.at, event.until]) }
+
+  var rng = random.new(seed), edges = List<Int>()
+  for _ in 0..4 {
+    place = rng.below(times.size - 1)
+    (earlier, later) = (times[place], times[place + 1])
+    edges.extend([count(edit rng, earlier, later), min(earlier + 1, later), max(later - 1, 0)])
+  }
+
+  length = times[times.size - 1]
+  edges = edges.filter(_ => rng.chance(0.4)) + [0]
+  if rng.chance(0.25) { edges.push(length) }
+  edges.sort()
+  edges.dedup()
+  last_to: Int? = if rng.chance(0.5) { none } else { length + count(edit rng, 1, 1000) }
+  List.filled_by(edges.size, place => Window {
+    from: edges[place],
+    to: edges.get(place + 1) else last_to,
+  })
 }
 
 test "the first hundred seeds use every component, feature and slot" {

@@ -3,6 +3,7 @@
 import ./requests { Leak, LeakReason, Request }
 import ./samples { Recording, Step }
 import ./trace { Header }
+import ./window { Window }
 
 pub data ModelRequest { slot: Int, feature: Int, component: Int, since: Int, is_logged: Bool }
 
@@ -17,7 +18,9 @@ pub data ModelStretch { from: Int, until: Int, charge: i128, responsible: Text }
 // How the watch stood when an overflow began.
 pub data ModelLoss { from: Int, slow_ticks: Int, levels: List<Int> }
 
+// The lost time, accounts, stretches and counts are the window's. The leaks are the whole trace's.
 pub data Model {
+  window: Window,
   header: Header,  // Its names are as they're printed.
   buffer_size: Int,
   buffered: Int = 0,
@@ -55,10 +58,10 @@ fn with_printed_names(header: Header) -> Header {
   printed
 }
 
-pub fn Model.of(recording: Recording) -> Model {
+pub fn Model.of(recording: Recording, window: Window = Window {}) -> Model {
   header = with_printed_names(recording.header)
   levels = header.components.map(_ => 0)
-  var model = Model { header, buffer_size: recording.buffer_size, levels }
+  var model = Model { window, header, buffer_size: recording.buffer_size, levels }
   for step in recording.steps { model.take_step(step) }
   model.flush()
   model.charge()
@@ -77,15 +80,23 @@ fn Model.whole_current(self) -> Int {
   List.filled_by(@levels.size, component => @current(component)).sum()
 }
 
-// Adds the time that has just passed.
-fn Model.add_stretch(edit self, time: Int, charge: i128, responsible: Str) {
-  if time == 0 { return }
+pub fn Model.is_in_window(self, time: Int) -> Bool {
+  time >= @window.from and not (@window.to is some(to) and time >= to)
+}
+
+// How much of the time between these two comes before the window's start, and before its end.
+pub fn Model.before_edges(self, from: Int, until: Int) -> (Int, Int) {
+  (@window.from.clamp(from, until) - from, (@window.to else until).clamp(from, until) - from)
+}
+
+fn Model.add_stretch(edit self, from: Int, until: Int, charge: i128, responsible: Str) {
+  if from == until { return }
   if @stretches.last()?.responsible != responsible {
-    @stretches.push(ModelStretch { from: @now - time, until: @now, charge: 0, responsible })
+    @stretches.push(ModelStretch { from, until, charge: 0, responsible })
   }
 
   edit stretch = @stretches[@stretches.size - 1]
-  stretch.until = @now
+  stretch.until = until
   stretch.charge += charge
 }
 
@@ -94,10 +105,11 @@ fn Model.time_of(self, fast_ticks: Int, slow_ticks: Int) -> Int {
   Int((fast_ticks * slow_hz + slow_ticks * fast_hz) * 1_000_000 / (fast_hz * slow_hz))
 }
 
-// Charges for an overflow that has just ended.
-fn Model.charge_loss(edit self, loss: ModelLoss) {
-  time = @now - loss.from
-  running = @time_of(@fast_ticks, loss.slow_ticks) - loss.from
+// The charge for the first part of an overflow that has just ended.
+fn Model.loss_charge(self, loss: ModelLoss, time: Int) -> i128 {
+  if time == 0 { return 0 }
+  all_running = @time_of(@fast_ticks, loss.slow_ticks) - loss.from
+  running = i128(all_running) * time / (@now - loss.from)
   cpu = @header.components[0].microamps
   running_current = if loss.levels[0] == 0 { cpu[1] } else { cpu[loss.levels[0]] }
   var charge = i128(running_current) * running + i128(cpu[0]) * (time - running)
@@ -105,19 +117,37 @@ fn Model.charge_loss(edit self, loss: ModelLoss) {
     charge += i128(@header.components[other].microamps[loss.levels[other]]) * time
   }
 
+  charge
+}
+
+fn Model.charge_loss(edit self, loss: ModelLoss) {
+  (start, end) = @before_edges(loss.from, @now)
+  charge = @loss_charge(loss, end) - @loss_charge(loss, start)
   @accounts.get_or_insert("lost", 0) += charge
-  @lost_time += time
-  @add_stretch(time, charge, "unknown (lost to overflow)")
+  @lost_time += end - start
+  @add_stretch(loss.from + start, loss.from + end, charge, "unknown (lost to overflow)")
+}
+
+// A negative sign takes the shares back.
+fn Model.share_out(edit self, charge: i128, payers: [Text], sign: Int) {
+  var left = charge
+  for place, payer in payers {
+    sharing = payers.size - place
+    share = (left + sharing - 1) / sharing
+    @accounts.get_or_insert(payer, 0) += sign * share
+    left -= share
+  }
 }
 
 fn Model.charge(edit self) {
-  time = @time_of(@fast_ticks, @slow_ticks) - @now
-  @now += time
+  from = @now
+  @now = @time_of(@fast_ticks, @slow_ticks)
   @unlogged_ticks = 0
   if @loss is not none { return }
 
+  (start, end) = @before_edges(from, @now)
   var uses = List<Text>()
-  for component, level in @levels {
+  for component, level in copy @levels {
     var payers = List<Text>()
     for request in @requests {
       if request.component == component { payers.push_unique(@header.features[request.feature]) }
@@ -130,17 +160,12 @@ fn Model.charge(edit self) {
 
     if payers.is_empty() { payers = ["unrequested"] }
     if level == 0 { payers = ["idle"] }
-    var left = i128(@current(component)) * time
-    for place, payer in payers {
-      sharing = payers.size - place
-      share = (left + sharing - 1) / sharing
-      @accounts.get_or_insert(payer, 0) += share
-      left -= share
-    }
+    @share_out(i128(@current(component)) * end, payers, 1)
+    @share_out(i128(@current(component)) * start, payers, -1)
   }
 
   responsible = if uses.is_empty() { "idle" } else { uses.join("; ") }
-  @add_stretch(time, i128(@whole_current()) * time, responsible)
+  @add_stretch(from + start, from + end, i128(@whole_current()) * (end - start), responsible)
 }
 
 fn Model.flush(edit self) {
@@ -159,7 +184,10 @@ fn Model.flush(edit self) {
 // Returns the request that was in the slot.
 fn Model.empty_slot(edit self, slot: Int) -> ModelRequest? {
   request = @requests.remove(try @requests.find_where(open => open.slot == slot))
-  if @loss is not none and request.is_logged { @ended_in_overflow += 1 }
+  if @loss is some(loss) and request.is_logged and @is_in_window(loss.from) {
+    @ended_in_overflow += 1
+  }
+
   request
 }
 
@@ -185,7 +213,9 @@ fn Model.take_step(edit self, step: Step) {
 
       @requests.push(ModelRequest { slot, feature, component, since: @now, is_logged })
     }
-    :release(slot) => if @empty_slot(slot) is none and is_logged { @stray_releases += 1 }
+    :release(slot) => if @empty_slot(slot) is none and is_logged and @is_in_window(@now) {
+      @stray_releases += 1
+    }
     else => {}
   }
 }
