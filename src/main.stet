@@ -8,10 +8,10 @@ import ./demo
 import ./framing { is_whole }
 import ./labels { Labels }
 import ./listing
-import ./meter { Meter }
 import ./reader { Reader }
 import ./report
 import ./stretches
+import ./survey { Survey }
 import ./timeline { Timeline }
 import ./trace { Damage }
 import ./typed_time { TypedTime }
@@ -20,7 +20,7 @@ import ./window { Window }
 
 // Reads a smartwatch's power trace.
 type Command =
-  | report(trace: cli.File)  // rank the features by charge, and list requests never released
+  | report(trace: cli.File, Edges)  // rank the features by charge, and list requests never released
   | stretches(trace: cli.File)  // list who is responsible for each stretch of time
   | events(trace: cli.File, Edges)  // list the events, with their times in seconds
   | compare(trace: cli.File)  // check this reader's events against the old C reader's
@@ -33,6 +33,7 @@ data Edges {
   where if to is some(end) { end.micros > (from?.micros else 0) },
     "--to has to be after the window's start"
 
+fn Edges.is_given(self) -> Bool { @from is not none or @to is not none }
 fn Edges.window(self) -> Window { Window { from: @from?.micros else 0, to: @to?.micros } }
 
 data Demo {
@@ -90,26 +91,26 @@ fn check_start(take ahead: Timeline, start: Time) {
 }
 
 // Lets `show` print what can be read of the window, and then fails if any of the trace is damaged.
-fn show_trace(file: cli.File, edges: Edges, show: fn(edit Timeline, Window) fails Failure) {
+fn show_trace(file: cli.File, edges: Edges, show: fn(edit Timeline, Edges) fails Failure) {
   bytes = read_trace(file)
   var timeline = Timeline.open(bytes) catch damage { fail Failure.damaged(damage) }
-  window = edges.window()
-  check_start(timeline, window.from)
-  show(edit timeline, window)
+  check_start(timeline, edges.window().from)
+  show(edit timeline, edges)
   if timeline.damage is some(damage) { fail Failure.damaged(damage) }
 }
 
-fn print_report(edit timeline: Timeline) {
-  // The meter gets every event, once and in order.
-  claim before Meter.apply(_, event) { last Timeline.next returned next and next == event }
-  claim before Meter.apply(_, _) { Timeline.next.calls.size == Meter.apply.calls.size + 1 }
-  claim before report.report(_, _, _) {
-    last Timeline.next returned none and Timeline.next.calls.size == Meter.apply.calls.size + 1
+fn print_report(edit timeline: Timeline, edges: Edges) {
+  // The survey gets every event, once and in order.
+  claim before Survey.apply(_, event) { last Timeline.next returned next and next == event }
+  claim before Survey.apply(_, _) { Timeline.next.calls.size == Survey.apply.calls.size + 1 }
+  claim before report.report(_, _, _, _) {
+    last Timeline.next returned none and Timeline.next.calls.size == Survey.apply.calls.size + 1
   }
 
-  var meter = Meter(timeline.header())
-  while timeline.next() is some(event) { meter.apply(event) }
-  print(report.report(Labels(timeline.header()), meter, is_damaged: timeline.damage is not none))
+  var survey = Survey(timeline.header(), edges.window())
+  while timeline.next() is some(event) { survey.apply(event) }
+  (labels, is_damaged) = (Labels(timeline.header()), timeline.damage is not none)
+  print(report.report(labels, survey, is_damaged, shows_window: edges.is_given()))
 }
 
 fn print_stretches(edit timeline: Timeline) {
@@ -120,8 +121,8 @@ fn print_stretches(edit timeline: Timeline) {
   })
 }
 
-fn print_events(edit timeline: Timeline, window: Window) {
-  labels = Labels(timeline.header())
+fn print_events(edit timeline: Timeline, edges: Edges) {
+  (labels, window) = (Labels(timeline.header()), edges.window())
   with_output(add => {
     while timeline.next() is some(event) {
       if window.meets(event.at, event.until) { add(listing.event_line(labels, event)) }
@@ -155,11 +156,7 @@ fn run(command: Command) {
   }
 
   match command {
-    :report(file) => show_trace(
-      file,
-      Edges { from: none, to: none },
-      (edit timeline, _) => print_report(edit timeline),
-    )
+    :report(file, edges) => show_trace(file, edges, print_report)
     :stretches(file) => show_trace(
       file,
       Edges { from: none, to: none },

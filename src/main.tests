@@ -260,8 +260,109 @@ test "events lists those in a window, and an overflow that reaches into it" with
   })
 }
 
+// Runs a test's commands on a machine that has three hours of the demo's watch in "trace".
+fn with_demo(scene: fn()) {
+  scenarios.run(main, autostart: false, () => {
+    expect run_command("demo trace --hours 3") == CommandResult {}
+    scene()
+  })
+}
+
+test "report ranks a window alone, and leaves out a later leak" with scenarios {
+  stdout = """
+    The trace lasts 10800.198698 s, with 355.988548 s lost to overflow.
+    The window is from 1320.000000 s until 2400.000000 s, with 60.025379 s lost to overflow.
+
+    rank  cause                             picocoulombs    mAh   share
+       1  workout                      8,339,535,401,000  2.317   96.4%
+       2  heart_rate                     136,119,960,000  0.038    1.6%
+       3  notifications                   78,601,453,200  0.022    0.9%
+       4  watch_face                      63,001,166,000  0.018    0.7%
+       5  steps                           11,044,800,000  0.003    0.1%
+       6  weather                                      0  0.000    0.0%
+          idle                            10,719,057,721  0.003    0.1%
+          unknown: on with no request     10,400,192,400  0.003    0.1%
+          unknown: lost to overflow        2,505,180,197  0.001    0.0%
+          total                        8,651,927,210,518  2.403  100.0%
+
+    Requests never released: 0
+
+    Requests that ended in an overflow: 0
+    Releases with no open request: 0
+
+    """
+  with_demo(() => {
+    expect run_command("report trace --from 22m --to 2400") == CommandResult { stdout }
+  })
+}
+
+test "a window of a microsecond has its own shares, and the whole trace's blame" with scenarios {
+  header = Header { ..radio_watch(1_000_000, 100), features: ["steps", "sync", "music"] }
+  records = concat([
+    [0x10, 0, 0x40, 0, 2, 1, 0x41, 0, 0, 1, 0x42, 0, 1, 1, 0x21, 0],
+    [0x41, 100, 0, 0, 0x01, 10],
+  ])
+  bytes = samples.with_records(header, records)
+  stdout = """
+    The trace is damaged. What can be read lasts 0.000110 s, with 0.000000 s lost to overflow.
+    The window is from 0.000001 s until 0.000002 s, with 0.000000 s lost to overflow.
+
+    rank  cause                        picocoulombs    mAh   share
+       1  steps                               1,734  0.000   24.8%
+       2  sync                                1,733  0.000   24.8%
+       3  music                               1,733  0.000   24.8%
+          idle                                    0  0.000    0.0%
+          unknown: on with no request         1,800  0.000   25.7%
+          unknown: lost to overflow               0  0.000    0.0%
+          total                               7,000  0.000  100.0%
+
+    Requests never released: 1
+    feature  component  slot  times  first (s)  held (s)  until
+    steps    radio         1      1   0.000000  0.000001  its slot's reuse
+
+    Requests open where the trace breaks off: 2
+    feature  component  slot  times  first (s)  held (s)  until
+    music    radio         0      1   0.000000  0.000001  the damage
+    sync     radio         2      1   0.000000  0.000001  the damage
+
+    Requests that ended in an overflow: 0
+    Releases with no open request: 0
+
+    """
+  with_trace(bytes, () => {
+    expect run_command("report trace --from 0.000001 --to 0.000002") == unfinished(bytes, stdout)
+  })
+}
+
+test "a window doesn't blame a request that's released after it" with scenarios {
+  // Slot 4 is acquired at 3 s and released at 4 s. Its earlier request ended as the window began.
+  with_trace(leaky_radio(), () => {
+    expect run_command("report trace --from 3 --to 3.5").stdout.ends_with("""
+      Requests never released: 1
+      feature  component  slot  times  first (s)  held (s)  until
+      sync     radio         7      1   2.000000  0.500000  the trace's end
+
+      Requests that ended in an overflow: 0
+      Releases with no open request: 0
+
+      """)
+  })
+}
+
+test "a window that takes in the whole trace only adds its own line" with scenarios {
+  with_trace(leaky_radio(), () => {
+    var lines = run_command("report trace").stdout.lines().map(line => "{line}")
+    lines.insert(
+      1,
+      "The window is from 0.000000 s until 8.000000 s, with 1.000000 s lost to overflow.",
+    )
+    edges = each("--from 0", "--to 1d", "--to 9223372036854.775807")
+    expect run_command("report trace {edges}") == CommandResult { stdout: lines.join("\n") + "\n" }
+  })
+}
+
 test "a bad time or window is refused" with scenarios {
-  command = "events"
+  command = each("report", "events")
   (edges, complaint) = each(
     ("--from 1.5x", "must be a time"),
     ("--to -1", "must be a time"),
@@ -277,7 +378,7 @@ test "a bad time or window is refused" with scenarios {
 }
 
 test "a window can't start past the end, and the refusal says where that is" with scenarios {
-  command = "events"
+  command = each("report", "events")
   stderr = "watchtrace: --from is past the end: what can be read lasts 8.000000 s\n"
   with_trace(leaky_radio(), () => {
     expect run_command("{command} trace --from {each("8.000001", "1d --to 2d")}")
@@ -287,7 +388,7 @@ test "a window can't start past the end, and the refusal says where that is" wit
 }
 
 test "a window that starts past damage is refused, and the damage is reported" with scenarios {
-  command = "events"
+  command = each("report", "events")
   stderr = """
     watchtrace: --from is past the end: what can be read lasts 1.000000 s
     watchtrace: byte 81: the trace is cut short

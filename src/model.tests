@@ -80,13 +80,22 @@ fn Model.whole_current(self) -> Int {
   List.filled_by(@levels.size, component => @current(component)).sum()
 }
 
-pub fn Model.is_in_window(self, time: Int) -> Bool {
+fn Model.is_in_window(self, time: Int) -> Bool {
   time >= @window.from and not (@window.to is some(to) and time >= to)
 }
 
 // How much of the time between these two comes before the window's start, and before its end.
-pub fn Model.before_edges(self, from: Int, until: Int) -> (Int, Int) {
+fn Model.before_edges(self, from: Int, until: Int) -> (Int, Int) {
   (@window.from.clamp(from, until) - from, (@window.to else until).clamp(from, until) - from)
+}
+
+pub fn Model.time_held(self, leak: Leak) -> Int {
+  (start, end) = @before_edges(leak.request.since, leak.until)
+  end - start
+}
+
+pub fn Model.listed_leaks(self) -> List<Leak> {
+  @leaks.filter(leak => @is_in_window(leak.request.since) or @time_held(leak) > 0)
 }
 
 fn Model.add_stretch(edit self, from: Int, until: Int, charge: i128, responsible: Str) {

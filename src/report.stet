@@ -3,10 +3,11 @@ import unicode
 import ./clocks { Time }
 import ./labels { Labels }
 import ./ledger { Charge, Ledger }
-import ./meter { Meter }
 import ./requests { Request }
+import ./survey { Survey }
 import ./trace { ComponentId, FeatureId, Slot }
 import ./units { milliamp_hours, percent, picocoulombs, seconds }
+import ./window { Window }
 
 data Row { name: Str, charge: Charge }
 
@@ -56,14 +57,16 @@ fn charge_table(labels: Labels, ledger: Ledger) -> Text {
 // leaks one every second would otherwise fill the report.
 data Kind { feature: FeatureId, component: ComponentId, slot: Slot, ending: Text }
 data Tally { count: Int = 0, first: Time, held: Time = 0 }
-type Unreleased { tallies: Map<Kind, Tally> = Map() }
+type Unreleased { window: Window, count: Int = 0, tallies: Map<Kind, Tally> = Map() }
 
-// Add the requests in the order that they ended.
+// Add the requests in the order that they ended. Those that miss the window are left out.
 fn Unreleased.add(edit self, request: Request, until: Time, ending: Str) {
+  if not @window.meets(request.since, until) { return }
   kind = Kind { feature: request.feature, component: request.component, slot: request.slot, ending }
   edit tally = @tallies.get_or_insert(kind, Tally { first: request.since })
   tally.count += 1
-  tally.held += until - request.since
+  tally.held += @window.overlap(request.since, until)
+  @count += 1
 }
 
 // The row that was held longest is first.
@@ -89,31 +92,34 @@ fn Unreleased.rows(self, labels: Labels) -> Text {
   unicode.format_table(cells, [:left, :left, :right, :right, :right, :right, :left])
 }
 
-fn request_sections(labels: Labels, meter: Meter) -> Text {
-  requests = meter.requests
-  var leaked = Unreleased {}
+fn request_sections(labels: Labels, survey: Survey) -> Text {
+  requests = survey.meter.requests
+  var leaked = Unreleased { window: survey.window }
   for leak in requests.leaks {
     leaked.add(leak.request, leak.until, leak.reason.description)
   }
 
-  text = "Requests never released: {requests.leaks.size}\n{leaked.rows(labels)}"
-  if requests.open.is_empty() { return text }
-
   // The end record leaves none open, so these are only in a damaged trace.
-  var open = Unreleased {}
-  for request in requests.open { open.add(request, meter.now, "the damage") }
-  "{text}\nRequests open where the trace breaks off: {requests.open.size}\n{open.rows(labels)}"
+  var open = Unreleased { window: survey.window }
+  for request in requests.open { open.add(request, survey.meter.now, "the damage") }
+
+  text = "Requests never released: {leaked.count}\n{leaked.rows(labels)}"
+  if open.count == 0 { return text }
+  "{text}\nRequests open where the trace breaks off: {open.count}\n{open.rows(labels)}"
 }
 
-pub fn report(labels: Labels, meter: Meter, is_damaged: Bool) -> Text {
+pub fn report(labels: Labels, survey: Survey, is_damaged: Bool, shows_window: Bool) -> Text {
+  (meter, usage) = (survey.meter, survey.usage())
   extent = if is_damaged { "The trace is damaged. What can be read" } else { "The trace" }
+  span = "from {seconds(usage.from)} s until {seconds(usage.until)} s"
+  window_line = "The window is {span}, with {seconds(usage.lost_time)} s lost to overflow.\n"
   """
     {extent} lasts {seconds(meter.now)} s, with {seconds(meter.lost_time)} s lost to overflow.
-
-    {charge_table(labels, meter.ledger)}
-    {request_sections(labels, meter)}
-    Requests that ended in an overflow: {meter.requests.ended_in_overflow}
-    Releases with no open request: {meter.requests.stray_releases}
+    {if shows_window { window_line } else { "" }}
+    {charge_table(labels, usage.ledger)}
+    {request_sections(labels, survey)}
+    Requests that ended in an overflow: {survey.ended_in_overflow}
+    Releases with no open request: {survey.stray_releases}
 
     """
 }

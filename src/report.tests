@@ -1,26 +1,38 @@
 import ./generated
 import ./model { Model }
 import ./requests { Leak }
-import ./samples { Step }
+import ./samples { Recording, Step }
 import ./timeline { Timeline }
-import ./trace { Header }
 
 // The lines of the report's paragraphs: its length, the charge, the leaks, any requests that are
 // open where it breaks off, and the counts.
-fn paragraphs(bytes: [u8]) -> List<List<Text>> {
-  var timeline = Timeline.open(bytes), meter = Meter(timeline.header())
-  while timeline.next() is some(event) { meter.apply(event) }
-  text = report(Labels(timeline.header()), meter, is_damaged: timeline.damage is not none)
+fn paragraphs(bytes: [u8], window: Window) -> List<List<Text>> {
+  var timeline = Timeline.open(bytes), survey = Survey(timeline.header(), window)
+  while timeline.next() is some(event) { survey.apply(event) }
+  is_damaged = timeline.damage is not none
+  text = report(Labels(timeline.header()), survey, is_damaged, shows_window: window != Window {})
   text.split_text("\n\n").map(paragraph => paragraph.lines().map(line => model.unpadded(line)))
 }
 
-test "each charge is printed beside its own name, at its own rank" (seed: u64) {
-  recording = generated.recording(seed)
-  expected = Model.of(recording)
+// Checks the whole trace, and then some windows.
+fn for_each_window(recording: Recording, seed: u64, check: fn(Window)) {
+  check(Window {})
+  for window in generated.windows(recording.trace(), seed) { check(window) }
+}
+
+fn expect_charges(recording: Recording, window: Window) {
+  (whole, expected) = (Model.of(recording), Model.of(recording, window))
   features = expected.header.features
-  printed = paragraphs(recording.trace())
-  (length, lost) = (model.seconds(expected.now), model.seconds(expected.lost_time))
-  expect printed[0] == ["The trace lasts {length} s, with {lost} s lost to overflow."]
+  printed = paragraphs(recording.trace(), window)
+  (length, lost) = (model.seconds(whole.now), model.seconds(whole.lost_time))
+  var top: List<Text> = ["The trace lasts {length} s, with {lost} s lost to overflow."]
+  if window != Window {} {
+    until = min(window.to else whole.now, whole.now)
+    span = "from {model.seconds(window.from)} s until {model.seconds(until)} s"
+    top.push("The window is {span}, with {model.seconds(expected.lost_time)} s lost to overflow.")
+  }
+
+  expect printed[0] == top
 
   rows = printed[1][1..]
   expect rows.size == features.size + 4
@@ -44,8 +56,14 @@ test "each charge is printed beside its own name, at its own rank" (seed: u64) {
   }
 }
 
+test "each charge is printed beside its own name, at its own rank" (seed: u64) {
+  recording = generated.recording(seed)
+  for_each_window(recording, seed, window => expect_charges(recording, window))
+}
+
 // The paragraph has to count these requests and no others, and list them, longest held first.
-fn expect_requests(paragraph: [Text], title: Str, header: Header, all: [Leak], last_moment: Str) {
+fn expect_requests(paragraph: [Text], title: Str, expected: Model, all: [Leak], last_moment: Str) {
+  header = expected.header
   groups = all.group_by(leak => {
     (leak.request.feature, leak.request.component, leak.request.slot, leak.reason is :slot_reused)
   })
@@ -54,7 +72,7 @@ fn expect_requests(paragraph: [Text], title: Str, header: Header, all: [Leak], l
   for (feature, component, slot, is_reused), leaks in groups {
     who = "{header.features[feature]} {header.components[component].name} {slot}"
     first = model.seconds(leaks[0].request.since)
-    held = model.seconds(leaks.sum(leak => leak.until - leak.request.since))
+    held = model.seconds(leaks.sum(leak => expected.time_held(leak)))
     ending = if is_reused { "its slot's reuse" } else { last_moment }
     expected_rows.push("{who} {leaks.size} {first} {held} {ending}")
   }
@@ -73,31 +91,31 @@ fn expect_requests(paragraph: [Text], title: Str, header: Header, all: [Leak], l
 
 test "every request that was never released is printed, and no other" (seed: u64) {
   recording = generated.recording(seed)
-  expected = Model.of(recording)
-  header = expected.header
-  printed = paragraphs(recording.trace())
-  expect_requests(printed[2], "Requests never released", header, expected.leaks, "the trace's end")
-  expect printed[3] == [
-    "Requests that ended in an overflow: {expected.ended_in_overflow}",
-    "Releases with no open request: {expected.stray_releases}",
-  ]
+  for_each_window(recording, seed, window => {
+    (expected, printed) = (Model.of(recording, window), paragraphs(recording.trace(), window))
+    leaks = expected.listed_leaks()
+    expect_requests(printed[2], "Requests never released", expected, leaks, "the trace's end")
+    expect printed[3] == [
+      "Requests that ended in an overflow: {expected.ended_in_overflow}",
+      "Releases with no open request: {expected.stray_releases}",
+    ]
+  })
 }
 
 test "without its end, a trace still blames reused slots, and lists what's open apart" (seed: u64) {
   var recording = generated.recording(seed)
   recording.steps.push(Step { wait: 0, action: :tick })  // No time is left for the end record.
-  expected = Model.of(recording)
-  header = expected.header
   bytes = recording.trace()
-  printed = paragraphs(bytes[..bytes.size - 1])
+  for_each_window(recording, seed, window => {
+    (expected, printed) = (Model.of(recording, window), paragraphs(bytes[..bytes.size - 1], window))
+    reused = expected.listed_leaks().filter(leak => leak.reason is :slot_reused)
+    expect_requests(printed[2], "Requests never released", expected, reused, "the trace's end")
 
-  reused = expected.leaks.filter(leak => leak.reason is :slot_reused)
-  expect_requests(printed[2], "Requests never released", header, reused, "the trace's end")
-
-  open = expected.leaks.filter(leak => leak.reason is :trace_ended)
-  expect printed.size == if open.is_empty() { 4 } else { 5 }
-  if not open.is_empty() {
-    title = "Requests open where the trace breaks off"
-    expect_requests(printed[3], title, header, open, "the damage")
-  }
+    open = expected.listed_leaks().filter(leak => leak.reason is :trace_ended)
+    expect printed.size == if open.is_empty() { 4 } else { 5 }
+    if not open.is_empty() {
+      title = "Requests open where the trace breaks off"
+      expect_requests(printed[3], title, expected, open, "the damage")
+    }
+  })
 }

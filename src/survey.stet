@@ -21,7 +21,16 @@ pub fn Survey.new(header: Header, window: Window) -> Survey {
   Survey { window, meter: Meter(header) }
 }
 
+// Only for claims, which can't call a method that edits.
+fn meter_after(take meter: Meter, event: Event) -> Meter {
+  meter.apply(event)
+  meter
+}
+
 pub fn Survey.apply(edit self, event: Event) {
+  // Every event reaches the meter, whatever the window. So the whole trace decides who is blamed.
+  claim @meter == meter_after(old @meter, event) and @window == old @window
+
   if @at_start is none and @window.from <= event.until {
     @at_start = @meter.usage_until(@window.from, event)
   }
