@@ -21,7 +21,7 @@ import ./window { Window }
 // Reads a smartwatch's power trace.
 type Command =
   | report(trace: cli.File, Edges)  // rank the features by charge, and list requests never released
-  | stretches(trace: cli.File)  // list who is responsible for each stretch of time
+  | stretches(trace: cli.File, Edges)  // list who is responsible for each stretch of time
   | events(trace: cli.File, Edges)  // list the events, with their times in seconds
   | compare(trace: cli.File)  // check this reader's events against the old C reader's
   | demo(new_trace: cli.File, Demo)  // record a made-up watch with the old C writer
@@ -113,11 +113,15 @@ fn print_report(edit timeline: Timeline, edges: Edges) {
   print(report.report(labels, survey, is_damaged, shows_window: edges.is_given()))
 }
 
-fn print_stretches(edit timeline: Timeline) {
-  labels = Labels(timeline.header())
+fn print_stretches(edit timeline: Timeline, edges: Edges) {
+  (labels, window) = (Labels(timeline.header()), edges.window())
   with_output(add => {
     add(listing.stretch_heading())
-    stretches.each_stretch(edit timeline, stretch => add(listing.stretch_line(labels, stretch)))
+    stretches.each_stretch(
+      edit timeline,
+      window,
+      stretch => add(listing.stretch_line(labels, stretch)),
+    )
   })
 }
 
@@ -157,11 +161,7 @@ fn run(command: Command) {
 
   match command {
     :report(file, edges) => show_trace(file, edges, print_report)
-    :stretches(file) => show_trace(
-      file,
-      Edges { from: none, to: none },
-      (edit timeline, _) => print_stretches(edit timeline),
-    )
+    :stretches(file, edges) => show_trace(file, edges, print_stretches)
     :events(file, edges) => show_trace(file, edges, print_events)
     :compare(file) => print_comparison(read_trace(file))
     :demo(file, options) => save_demo(file.path(), options.hours)

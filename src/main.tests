@@ -260,6 +260,19 @@ test "events lists those in a window, and an overflow that reaches into it" with
   })
 }
 
+test "stretches are cut at a window's edges, even inside an overflow" with scenarios {
+  stdout = """
+          from (s)       until (s)         picocoulombs  responsible
+          1.500000        2.025000          182,454,606  unknown (lost to overflow)
+          2.025000        2.525000          153,000,000  radio at 1: sync
+          2.525000        2.750000        1,171,350,000  radio at 2: sync
+
+    """
+  with_trace(one_overflow(), () => {
+    expect run_command("stretches trace --from 1.5 --to 2.75") == unfinished(one_overflow(), stdout)
+  })
+}
+
 // Runs a test's commands on a machine that has three hours of the demo's watch in "trace".
 fn with_demo(scene: fn()) {
   scenarios.run(main, autostart: false, () => {
@@ -293,6 +306,13 @@ test "report ranks a window alone, and leaves out a later leak" with scenarios {
     """
   with_demo(() => {
     expect run_command("report trace --from 22m --to 2400") == CommandResult { stdout }
+  })
+}
+
+test "a day into three hours is past the end" with scenarios {
+  stderr = "watchtrace: --from is past the end: what can be read lasts 10800.198698 s\n"
+  with_demo(() => {
+    expect run_command("stretches trace --from 1d") == CommandResult { exit_code: 2, stderr }
   })
 }
 
@@ -362,7 +382,7 @@ test "a window that takes in the whole trace only adds its own line" with scenar
 }
 
 test "a bad time or window is refused" with scenarios {
-  command = each("report", "events")
+  command = each("report", "stretches", "events")
   (edges, complaint) = each(
     ("--from 1.5x", "must be a time"),
     ("--to -1", "must be a time"),
@@ -378,7 +398,7 @@ test "a bad time or window is refused" with scenarios {
 }
 
 test "a window can't start past the end, and the refusal says where that is" with scenarios {
-  command = each("report", "events")
+  command = each("report", "stretches", "events")
   stderr = "watchtrace: --from is past the end: what can be read lasts 8.000000 s\n"
   with_trace(leaky_radio(), () => {
     expect run_command("{command} trace --from {each("8.000001", "1d --to 2d")}")
@@ -388,7 +408,7 @@ test "a window can't start past the end, and the refusal says where that is" wit
 }
 
 test "a window that starts past damage is refused, and the damage is reported" with scenarios {
-  command = each("report", "events")
+  command = each("report", "stretches", "events")
   stderr = """
     watchtrace: --from is past the end: what can be read lasts 1.000000 s
     watchtrace: byte 81: the trace is cut short

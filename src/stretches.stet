@@ -5,6 +5,7 @@ import ./meter { Meter, is_cause_of }
 import ./requests { holders_of }
 import ./timeline { Timeline }
 import ./trace { ComponentId, Level }
+import ./window { Window }
 
 pub data Use { component: ComponentId, level: Level, cause: Cause }
 
@@ -42,23 +43,40 @@ fn uses_of(meter: Meter) -> List<Use> {
   uses
 }
 
+// Applies the event. Returns all the charge between these two times, and the lost part of it.
+fn charge_between(edit meter: Meter, event: Event, from: Time, until: Time) -> (Charge, Charge) {
+  (now, total_before, lost_before) = (meter.now, meter.ledger.total, meter.ledger.lost)
+  if from < until and (now < from or until < event.until) {
+    part = meter.usage_until(until, event).since(meter.usage_until(from, event)).ledger
+    meter.apply(event)
+    return (part.total, part.lost)
+  }
+
+  // Nearly every event is wholly in the window or out of it, and needs no copy of the ledger.
+  meter.apply(event)
+  if from == until { return (0, 0) }
+  (meter.ledger.total - total_before, meter.ledger.lost - lost_before)
+}
+
 // Applies the event. Returns the piece of time before it, and the piece that it lost, if any.
-fn pieces_of(edit meter: Meter, event: Event) -> (Stretch, Stretch) {
-  claim result.0.from == old meter.now and result.0.until == event.at
+// Both are cut to the window.
+fn pieces_of(edit meter: Meter, event: Event, window: Window) -> (Stretch, Stretch) {
+  claim result.0.from == window.clamp(old meter.now) and result.0.until == window.clamp(event.at)
   claim result.0.activity is :known(uses) and describes(uses, old meter)
-  claim result.1.from == event.at and result.1.until == event.until and result.1.activity is :lost
-  claim result.1.charge == meter.ledger.lost - old meter.ledger.lost
-  claim result.0.charge + result.1.charge == meter.ledger.total - old meter.ledger.total
+  claim result.1.from == window.clamp(event.at) and result.1.until == window.clamp(event.until)
+  claim result.1.activity is :lost
+  claim if window.from <= old meter.now and event.until <= window.end() {
+    result.1.charge == meter.ledger.lost - old meter.ledger.lost
+      and result.0.charge + result.1.charge == meter.ledger.total - old meter.ledger.total
+  }
+
   claim meter.now == event.until
 
-  (from, total_before, lost_before) = (meter.now, meter.ledger.total, meter.ledger.lost)
+  (from, at, until) = (window.clamp(meter.now), window.clamp(event.at), window.clamp(event.until))
   activity = Activity.known(uses_of(meter))
-  meter.apply(event)
-
-  lost_charge = meter.ledger.lost - lost_before
-  known_charge = meter.ledger.total - total_before - lost_charge
-  known = Stretch { from, until: event.at, charge: known_charge, activity }
-  lost = Stretch { from: event.at, until: event.until, charge: lost_charge, activity: :lost }
+  (charge, lost_charge) = charge_between(edit meter, event, from, until)
+  known = Stretch { from, until: at, charge: charge - lost_charge, activity }
+  lost = Stretch { from: at, until, charge: lost_charge, activity: :lost }
   (known, lost)
 }
 
@@ -79,7 +97,7 @@ fn emit<E>(stretch: Stretch, visit: fn(Stretch) fails E) { visit(stretch) }
 
 // Whether a stretch has the activity of every piece so far that it shares any time with.
 spec fn is_true_to_pieces(stretch: Stretch) -> Bool {
-  every pieces_of(_, _) returned pieces { agree(stretch, pieces.0) and agree(stretch, pieces.1) }
+  every pieces_of(_, _, _) returned pieces { agree(stretch, pieces.0) and agree(stretch, pieces.1) }
 }
 
 spec fn agree(a: Stretch, b: Stretch) -> Bool {
@@ -87,47 +105,50 @@ spec fn agree(a: Stretch, b: Stretch) -> Bool {
 }
 
 // Whether the stretches so far end at this time.
-spec fn is_emitted_until(time: Int) -> Bool {
-  (emit never called and time == 0) or (last emit(stretch, _) returned _ and stretch.until == time)
+spec fn is_emitted_until(window: Window, time: Int) -> Bool {
+  (emit never called and time == window.from)
+    or (last emit(stretch, _) returned _ and stretch.until == time)
 }
 
-pub fn each_stretch<E>(edit timeline: Timeline, visit: fn(Stretch) fails E) {
+pub fn each_stretch<E>(edit timeline: Timeline, window: Window, visit: fn(Stretch) fails E) {
   // Joining pieces never names anyone for another's time, and leaves no gap or overlap.
   claim before emit(stretch, _) {
-    is_true_to_pieces(stretch) and is_emitted_until(stretch.from)
+    is_true_to_pieces(stretch) and is_emitted_until(window, stretch.from)
   }
 
   claim before emit(stretch, _) {
-    last pieces_of(_, event) returned _ and stretch.from < stretch.until <= event.until
+    last pieces_of(_, event, _) returned _
+      and stretch.from < stretch.until <= window.clamp(event.until)
   }
 
-  // Every event is used once, in order, and the stretches reach the end of the last.
-  claim before pieces_of(_, event) { last Timeline.next returned next and next == event }
-  claim before pieces_of(_, _) { Timeline.next.calls.size == pieces_of.calls.size + 1 }
+  // Every event is used once, in order, and the stretches reach the last's end or the window's.
+  claim before pieces_of(_, event, _) { last Timeline.next returned next and next == event }
+  claim before pieces_of(_, _, _) { Timeline.next.calls.size == pieces_of.calls.size + 1 }
   claim if succeeds { Timeline.next.calls.size == pieces_of.calls.size + 1 }
   claim if succeeds {
     pieces_of never called
-      or (last pieces_of(_, event) returned _ and is_emitted_until(event.until))
+      or (last pieces_of(_, event, _) returned _
+        and is_emitted_until(window, window.clamp(event.until)))
   }
 
   var meter = Meter(timeline.header()), growing: Stretch? = none
   while timeline.next() is some(event) {
-    invariant every pieces_of(_, _) returned pieces {
-      pieces.0.until <= meter.now and pieces.1.until <= meter.now
+    invariant every pieces_of(_, _, _) returned pieces {
+      pieces.0.until <= window.clamp(meter.now) and pieces.1.until <= window.clamp(meter.now)
     }
 
     invariant (pieces_of never called and meter.now == 0)
-      or (last pieces_of(_, latest) returned _ and latest.until == meter.now)
+      or (last pieces_of(_, latest, _) returned _ and latest.until == meter.now)
     invariant if growing is some(stretch) {
       is_true_to_pieces(stretch)
-        and is_emitted_until(stretch.from)
+        and is_emitted_until(window, stretch.from)
         and stretch.from < stretch.until
-        and stretch.until == meter.now
+        and stretch.until == window.clamp(meter.now)
     } else {
-      is_emitted_until(meter.now)
+      is_emitted_until(window, window.clamp(meter.now))
     }
 
-    (known, lost) = pieces_of(edit meter, event)
+    (known, lost) = pieces_of(edit meter, event, window)
     if extend(edit growing, known) is some(ended) { emit(ended, visit) }
     if extend(edit growing, lost) is some(ended) { emit(ended, visit) }
   }

@@ -7,7 +7,7 @@ import ./samples { Script }
 test "stretches cover the whole trace and its charge, and neighbors differ" (script: Script) {
   bytes = script.trace()
   var timeline = Timeline.open(bytes), stretches = List<Stretch>()
-  each_stretch(edit timeline, stretch => stretches.push(stretch))
+  each_stretch(edit timeline, Window {}, stretch => stretches.push(stretch))
 
   var again = Timeline.open(bytes), meter = Meter(again.header())
   while again.next() is some(event) { meter.apply(event) }
@@ -29,12 +29,20 @@ test "stretches cover the whole trace and its charge, and neighbors differ" (scr
 test "each printed stretch has the model's times, charge and names" (seed: u64) {
   recording = generated.recording(seed)
   bytes = recording.trace()
-  var timeline = Timeline.open(bytes), lines = List<Text>()
-  labels = Labels(timeline.header())
-  each_stretch(edit timeline, stretch => lines.push(listing.stretch_line(labels, stretch)))
+  for window in [Window {}] + generated.windows(bytes, seed) {
+    var timeline = Timeline.open(bytes), lines = List<Text>()
+    labels = Labels(timeline.header())
+    each_stretch(
+      edit timeline,
+      window,
+      stretch => lines.push(listing.stretch_line(labels, stretch)),
+    )
 
-  expect lines.map(line => model.unpadded(line)) == Model.of(recording).stretches.map(stretch => {
-    times = "{model.seconds(stretch.from)} {model.seconds(stretch.until)}"
-    "{times} {model.picocoulombs(stretch.charge)} {stretch.responsible}"
-  })
+    expected = Model.of(recording, window).stretches.map(stretch => {
+      times = "{model.seconds(stretch.from)} {model.seconds(stretch.until)}"
+      "{times} {model.picocoulombs(stretch.charge)} {stretch.responsible}"
+    })
+
+    expect lines.map(line => model.unpadded(line)) == expected
+  }
 }

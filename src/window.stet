@@ -12,6 +12,9 @@ pub fn Window.end(self) -> Time { @to else Int.max_value() }
 
 pub fn Window.has(self, time: Time) -> Bool { @from <= time and (@to is none or time < @end()) }
 
+// A time outside the window moves to its nearer edge.
+pub fn Window.clamp(self, time: Time) -> Time { min(max(time, @from), @end()) }
+
 // How much of this time is in the window.
 pub fn Window.overlap(self, from: Time, until: Time) -> Time {
   max(min(until, @end()) - max(from, @from), 0)
