@@ -2,12 +2,15 @@
 import ./clocks { Event }
 import ./labels { Labels }
 import ./ledger { Cause }
+import ./meter { Usage }
+import ./report
 import ./stretches { Stretch }
-import ./units { picocoulombs, seconds }
+import ./units { average_microamps, picocoulombs, seconds }
 
 // The seconds of a month fit in this many columns.
 const time_width = 14
 const charge_width = 19
+const current_width = 14
 
 pub fn event_line(labels: Labels, event: Event) -> Text {
   what = match event.change {
@@ -54,4 +57,25 @@ pub fn stretch_line(labels: Labels, stretch: Stretch) -> Text {
 
   charge = picocoulombs(stretch.charge)
   stretch_columns(seconds(stretch.from), seconds(stretch.until), charge, responsible)
+}
+
+// The columns that a period has in place of a stretch's last.
+fn period_columns(current: Str, lost: Str, cause: Str) -> Text {
+  "{current.pad_start(current_width)}  {lost.pad_start(time_width)}  {cause}"
+}
+
+pub fn period_heading() -> Text {
+  rest = period_columns("microamperes", "lost (s)", "largest cause")
+  stretch_columns("from (s)", "until (s)", "picocoulombs", rest)
+}
+
+pub fn period_line(labels: Labels, period: Usage) -> Text {
+  total = period.ledger.total
+  rest = period_columns(
+    average_microamps(total, period.until - period.from),
+    seconds(period.lost_time),
+    report.largest_cause(labels, period.ledger) else "-",
+  )
+
+  stretch_columns(seconds(period.from), seconds(period.until), picocoulombs(total), rest)
 }

@@ -8,6 +8,7 @@ import ./demo
 import ./framing { is_whole }
 import ./labels { Labels }
 import ./listing
+import ./periods
 import ./reader { Reader }
 import ./report
 import ./stretches
@@ -21,6 +22,7 @@ import ./window { Window }
 // Reads a smartwatch's power trace.
 type Command =
   | report(trace: cli.File, Edges)  // rank the features by charge, and list requests never released
+  | periods(trace: cli.File, Edges, Periods)  // list each period's charge and its largest cause
   | stretches(trace: cli.File, Edges)  // list who is responsible for each stretch of time
   | events(trace: cli.File, Edges)  // list the events, with their times in seconds
   | compare(trace: cli.File)  // check this reader's events against the old C reader's
@@ -36,12 +38,18 @@ data Edges {
 fn Edges.is_given(self) -> Bool { @from is not none or @to is not none }
 fn Edges.window(self) -> Window { Window { from: @from?.micros else 0, to: @to?.micros } }
 
+data Periods {
+  // the seconds in a period, or a time such as 15m
+  length: TypedTime = TypedTime { micros: 1h.micros() },
+} where length.micros > 0, "--every can't be 0"
+
 data Demo {
   hours: demo.Hours = 24,  // how long to record
 }
 
 Command is cli.Cli
 Edges is cli.Cli { from as "--from T", to as "--to T" }
+Periods is cli.Cli { length as "--every T" }
 Demo is cli.Cli { hours as "--hours N" }
 
 type Failure =
@@ -113,6 +121,16 @@ fn print_report(edit timeline: Timeline, edges: Edges) {
   print(report.report(labels, survey, is_damaged, shows_window: edges.is_given()))
 }
 
+fn print_periods(edit timeline: Timeline, edges: Edges, length: periods.Length) {
+  (labels, window) = (Labels(timeline.header()), edges.window())
+  with_output(add => {
+    add(listing.period_heading())
+    periods.each_period(edit timeline, window, length, period => {
+      add(listing.period_line(labels, period))
+    })
+  })
+}
+
 fn print_stretches(edit timeline: Timeline, edges: Edges) {
   (labels, window) = (Labels(timeline.header()), edges.window())
   with_output(add => {
@@ -161,6 +179,9 @@ fn run(command: Command) {
 
   match command {
     :report(file, edges) => show_trace(file, edges, print_report)
+    :periods(file, edges, options) => show_trace(file, edges, (edit timeline, _) => {
+      print_periods(edit timeline, edges, options.length.micros)
+    })
     :stretches(file, edges) => show_trace(file, edges, print_stretches)
     :events(file, edges) => show_trace(file, edges, print_events)
     :compare(file) => print_comparison(read_trace(file))

@@ -309,6 +309,49 @@ test "report ranks a window alone, and leaves out a later leak" with scenarios {
   })
 }
 
+test "periods shows when the battery drained" with scenarios {
+  stdout = """
+          from (s)       until (s)         picocoulombs    microamperes        lost (s)  largest cause
+        900.000000     2700.000000   13,056,918,042,123        7253.843      117.996170  workout
+       2700.000000     4500.000000    1,269,977,144,747         705.543        0.000000  weather
+       4500.000000     6300.000000    1,388,834,554,448         771.575      117.996170  weather
+       6300.000000     8100.000000    1,433,702,322,976         796.501        0.000000  weather
+       8100.000000     9900.000000    1,388,834,559,450         771.575      119.996208  weather
+       9900.000000    10800.198698      693,443,249,376         770.322        0.000000  weather
+
+    """
+  with_demo(() => {
+    expect run_command("periods trace --from 15m --every 0.5h") == CommandResult { stdout }
+    hours =
+      run_command("periods trace").stdout.lines()[1..].map(line => line[..14].trim().to_float())
+    expect hours == [0.0, 3600.0, 7200.0, 10_800.0]
+  })
+}
+
+test "periods covers what can be read, and has no empty period or cause" with scenarios {
+  unpowered = Component { name: "cpu", microamps: [0, 1, 2, 3] }
+  header = Header { fast_hz: 10, slow_hz: 10, components: [unpowered], features: [] }
+  bytes = samples.with_records(header, [0x10, 15, 0xc0, 5])
+  heading = "      from (s)       until (s)         picocoulombs    microamperes        lost (s)  largest cause\n"
+  lines = """
+          0.000000        1.000000                    0           0.000        0.000000  -
+          1.000000        2.000000              500,000           0.500        0.000000  unknown: on with no request
+
+    """
+  with_trace(bytes, () => {
+    expect run_command("periods trace --every 1") == unfinished(bytes, "{heading}{lines}")
+    expect run_command("periods trace --from 2") == unfinished(bytes, heading)
+  })
+}
+
+test "a period of no length is refused" with scenarios {
+  with_trace(leaky_radio(), () => {
+    outcome = run_command("periods trace --every {each("0", "0.000000d")}")
+    expect outcome.exit_code == 2 and outcome.stdout == ""
+    expect outcome.stderr.contains("--every can't be 0")
+  })
+}
+
 test "a day into three hours is past the end" with scenarios {
   stderr = "watchtrace: --from is past the end: what can be read lasts 10800.198698 s\n"
   with_demo(() => {
@@ -382,7 +425,7 @@ test "a window that takes in the whole trace only adds its own line" with scenar
 }
 
 test "a bad time or window is refused" with scenarios {
-  command = each("report", "stretches", "events")
+  command = each("report", "periods", "stretches", "events")
   (edges, complaint) = each(
     ("--from 1.5x", "must be a time"),
     ("--to -1", "must be a time"),
@@ -398,7 +441,7 @@ test "a bad time or window is refused" with scenarios {
 }
 
 test "a window can't start past the end, and the refusal says where that is" with scenarios {
-  command = each("report", "stretches", "events")
+  command = each("report", "periods", "stretches", "events")
   stderr = "watchtrace: --from is past the end: what can be read lasts 8.000000 s\n"
   with_trace(leaky_radio(), () => {
     expect run_command("{command} trace --from {each("8.000001", "1d --to 2d")}")
@@ -408,7 +451,7 @@ test "a window can't start past the end, and the refusal says where that is" wit
 }
 
 test "a window that starts past damage is refused, and the damage is reported" with scenarios {
-  command = each("report", "stretches", "events")
+  command = each("report", "periods", "stretches", "events")
   stderr = """
     watchtrace: --from is past the end: what can be read lasts 1.000000 s
     watchtrace: byte 81: the trace is cut short
@@ -530,7 +573,7 @@ fn bytes_read() -> Int {
 }
 
 test "every command refuses a large file that isn't a trace by its start" with scenarios {
-  command = each("report", "stretches", "events", "compare")
+  command = each("report", "periods", "stretches", "events", "compare")
   var bytes = concat([samples.every_kind(), List.filled(1_000_000, u8(0))])
   bytes[each(0..4)] += 1
   with_trace(bytes, () => {
@@ -552,7 +595,7 @@ test "a trace of 68 years isn't said to last 292,000" with scenarios {
 }
 
 test "no command passes a trace that's cut between two records, or in its last" with scenarios {
-  command = each("report", "stretches", "events", "compare")
+  command = each("report", "periods", "stretches", "events", "compare")
   (size, offset) = each((73, 73), (109, 109), (110, 109))
   with_trace(samples.every_kind()[..size], () => {
     outcome = run_command("{command} trace")
@@ -573,6 +616,12 @@ test "changed bytes stop each command where they stop the old reader" (seed: u64
     is_too_long = listed.stderr.ends_with("292,000 years\n")
     expected = if is_too_long { (1, listed.stderr) } else { (compared.exit_code, compared.stderr) }
     for outcome in [listed, run_command("report trace"), run_command("stretches trace")] {
+      expect (outcome.exit_code, outcome.stderr) == expected
+    }
+
+    // Damage counts even if it comes after the window.
+    for command in ["report", "periods --every 7", "stretches", "events"] {
+      outcome = run_command("{command} trace --to 1m")
       expect (outcome.exit_code, outcome.stderr) == expected
     }
   })

@@ -38,6 +38,16 @@ fn rows_of(labels: Labels, ledger: Ledger) -> List<Row> {
   rows
 }
 
+// The name of the first row that has the most charge, if there's any charge.
+pub fn largest_cause(labels: Labels, ledger: Ledger) -> Str? {
+  var name: Str? = none, most: Charge = 0
+  for row in rows_of(labels, ledger) {
+    if row.charge > most { (name, most) = (row.name, row.charge) }
+  }
+
+  name
+}
+
 fn charge_table(labels: Labels, ledger: Ledger) -> Text {
   var cells: List<List<Text>> = [["rank", "cause", "picocoulombs", "mAh", "share"]]
   for place, row in rows_of(labels, ledger) + [Row { name: "total", charge: ledger.total }] {

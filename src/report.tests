@@ -119,3 +119,21 @@ test "without its end, a trace still blames reused slots, and lists what's open 
     }
   })
 }
+
+fn largest_of(features: [Int], idle: Int, unrequested: Int, lost: Int) -> Text {
+  var ledger = Ledger(3)
+  for feature, charge in features { ledger.book(charge, :held([feature])) }
+  ledger.book(idle, :idle)
+  ledger.book(unrequested, :unrequested)
+  ledger.book(lost, :lost)
+  labels = Labels(samples.header())
+  largest_cause(labels, ledger) else "none"
+}
+
+test largest_of {
+  [0, 0, 0], 0, 0, 0 => "none"
+  [1, 2, 2], 2, 2, 2 => "steps"
+  [1, 1, 1], 2, 2, 2 => "idle"
+  [1, 1, 1], 1, 2, 2 => "unknown: on with no request"
+  [0, 0, 0], 0, 0, 1 => "unknown: lost to overflow"
+}

@@ -12,6 +12,10 @@ pub fn milliamp_hours(charge: Charge) -> Text {
   with_places(nearest(charge, picocoulombs_per_microamp_hour), 3)
 }
 
+pub fn average_microamps(charge: Charge, time: Time) -> Text {
+  with_places(nearest(1000 * charge, time), 3)
+}
+
 pub fn percent(part: Charge, total: Charge) -> Text {
   if total == 0 { "-" } else { "{with_places(nearest(1000 * part, total), 1)}%" }
 }
@@ -39,6 +43,12 @@ test milliamp_hours {
   1_799_999_999      => "0.000"
   1_800_000_000      => "0.001"
   36_000_000_000_000 => "10.000"
+}
+
+test average_microamps {
+  1, 2001 => "0.000"
+  1, 2000 => "0.001"
+  20, 3   => "6.667"
 }
 
 test percent {
