@@ -31,6 +31,14 @@ pub fn Ledger.new(feature_count: Size) -> Ledger {
 // What has been booked since this ledger stood at `earlier`.
 pub fn Ledger.since(self, earlier: Ledger) -> Ledger {
   require @features.size == earlier.features.size
+  claim result.features.size == @features.size
+  claim every feature, charge in result.features {
+    charge == @features[feature] - earlier.features[feature]
+  }
+
+  claim result.idle == @idle - earlier.idle and result.lost == @lost - earlier.lost
+  claim result.unrequested == @unrequested - earlier.unrequested
+  claim result.total == @total - earlier.total
 
   var features = List<Charge>()
   for feature, charge in @features { features.push(charge - earlier.features[feature]) }

@@ -18,8 +18,30 @@ pub type Meter {
 // What the watch used in a span of time.
 pub data Usage { from: Time, until: Time, lost_time: Time, ledger: Ledger }
 
+// Names each of a usage's amounts, so that one claim can cover them all.
+pub type Account = feature(Size) | idle | unrequested | lost | total | lost_time
+
+pub spec fn amount_in(account: Account, ledger: Ledger, lost_time: Int) -> Int {
+  match account {
+    :feature(feature) => ledger.features.get(feature) else 0
+    :idle => ledger.idle
+    :unrequested => ledger.unrequested
+    :lost => ledger.lost
+    :total => ledger.total
+    :lost_time => lost_time
+  }
+}
+
+pub spec fn Usage.amount(self, account: Account) -> Int { amount_in(account, @ledger, @lost_time) }
+pub spec fn Meter.amount(self, account: Account) -> Int { amount_in(account, @ledger, @lost_time) }
+
 // What's left of this usage after an earlier one that began at the same time.
 pub fn Usage.since(self, earlier: Usage) -> Usage {
+  claim result.from == earlier.until and result.until == @until
+  claim every account: Account {
+    result.amount(account) == @amount(account) - earlier.amount(account)
+  }
+
   Usage {
     from: earlier.until,
     until: @until,
@@ -40,13 +62,21 @@ pub fn Meter.new(header: Header) -> Meter {
   Meter { loads, ledger: Ledger(header.features.size) }
 }
 
-spec fn current_of(loads: [Load]) -> Int { loads.sum(load => load.microamps[load.level]) }
+pub spec fn current_of(loads: [Load]) -> Int { loads.sum(load => load.microamps[load.level]) }
 
 spec fn resting_current_of(loads: [Load]) -> Int {
   loads.sum(load => if load.level == 0 { Int(load.microamps[0]) } else { 0 })
 }
 
-spec fn holds_something_on(feature: Int, requests: Requests, loads: [Load]) -> Bool {
+spec fn unrequested_current_of(loads: [Load], open: [Request]) -> Int {
+  load = loads.last() else return 0
+  component = loads.size - 1
+  is_unrequested = load.level > 0 and holders_of(open, component).size == 0
+  unrequested_current_of(loads[..component], open)
+    + if is_unrequested { Int(load.microamps[load.level]) } else { 0 }
+}
+
+pub spec fn holds_something_on(feature: Int, requests: Requests, loads: [Load]) -> Bool {
   any request in requests.open {
     request.feature == feature
       and request.component < loads.size
@@ -56,10 +86,46 @@ spec fn holds_something_on(feature: Int, requests: Requests, loads: [Load]) -> B
 
 // What a feature owes over a time in which nothing changes: its share of each component that's on.
 spec fn owed(feature: Int, open: [Request], loads: [Load], duration: Int) -> Int {
+  claim if duration == 0 { result == 0 }
+  claim result == 0 or any request in open {
+    request.feature == feature
+      and request.component < loads.size
+      and loads[request.component].level > 0
+  }
+
   load = loads.last() else return 0
   component = loads.size - 1
   share = share_of(feature, load.microamps[load.level] * duration, holders_of(open, component))
   owed(feature, open, loads[..component], duration) + if load.level > 0 { share } else { 0 }
+}
+
+// The estimate for the first part of an overflow, in which the watch ran in proportion.
+spec fn estimate_of(loads: [Load], event: Event, so_far: Int) -> Int {
+  cpu = loads.first() else return 0
+  if so_far <= 0 or event.until == event.at { return 0 }
+  length = event.until - event.at
+  running = (length - event.asleep) * so_far / length
+  current_of(loads[1..]) * so_far
+    + cpu.microamps[0] * (so_far - running)
+    + cpu.microamps[if cpu.level == 0 { 1 } else { cpu.level }] * running
+}
+
+// What an account gains before this time, between now and the next event's end.
+pub spec fn Meter.due(self, account: Account, time: Int, next: Event) -> Int {
+  known = max(min(time, next.at) - @now, 0)
+  lost = max(min(time, next.until) - next.at, 0)
+  match account {
+    :feature(feature) => if feature < @ledger.features.size {
+      owed(feature, @requests.open, @loads, known)
+    } else {
+      0
+    }
+    :idle => resting_current_of(@loads) * known
+    :unrequested => unrequested_current_of(@loads, @requests.open) * known
+    :lost => estimate_of(@loads, next, lost)
+    :total => current_of(@loads) * known + estimate_of(@loads, next, lost)
+    :lost_time => lost
+  }
 }
 
 // Only for claims, which can't call a method that edits.
@@ -111,6 +177,9 @@ pub fn Meter.apply(edit self, event: Event) {
   }
 
   claim @ledger.idle == old @ledger.idle + resting_current_of(old @loads) * (event.at - old @now)
+  claim every account: Account {
+    @amount(account) == (old self).amount(account) + (old self).due(account, event.until, event)
+  }
 
   // Every event reaches the requests, so all that's claimed of them holds here too.
   claim @requests == requests_after(old @requests, event)
@@ -157,6 +226,7 @@ pub fn Meter.apply(edit self, event: Event) {
     :acquire(_, _, _) | :release(_) | :tick | :end => {}
   }
 
+  prove @ledger.lost - old @ledger.lost == estimate_of(old @loads, event, event.until - event.at)
   @requests.apply(event)
   @now = event.until
 }
@@ -168,6 +238,10 @@ pub fn Meter.usage(self) -> Usage {
 // What the usage would be if the trace ended at this time, on the way to the next event's end.
 pub fn Meter.usage_until(self, time: Time, next: Event) -> Usage {
   require @now <= next.at and @now <= time <= next.until
+  claim result.until == time
+  claim every account: Account {
+    result.amount(account) == @amount(account) + @due(account, time, next)
+  }
 
   var trial = Meter { ..self, requests: @requests.just_open() }
   trial.apply(cut_short(next, time))
@@ -189,6 +263,9 @@ fn Meter.charge_for(edit self, duration: Time, is_lost: Bool) {
   claim @ledger.lost == old @ledger.lost + if is_lost { current_of(@loads) * duration } else { 0 }
   claim @ledger.idle
     == old @ledger.idle + if is_lost { 0 } else { resting_current_of(@loads) * duration }
+  claim @ledger.unrequested
+    == old @ledger.unrequested
+      + if is_lost { 0 } else { unrequested_current_of(@loads, @requests.open) * duration }
   claim @ledger.features.size == old @ledger.features.size
   claim every feature in 0..@ledger.features.size {
     @ledger.features[feature] == (old @ledger.features)[feature]
@@ -203,6 +280,14 @@ fn Meter.charge_for(edit self, duration: Time, is_lost: Bool) {
 
   for component, load in @loads {
     invariant @ledger.total == old @ledger.total + current_of(@loads[..component]) * duration
+    invariant @ledger.unrequested
+      == old @ledger.unrequested
+        + if is_lost {
+          0
+        } else {
+          unrequested_current_of(@loads[..component], @requests.open) * duration
+        }
+
     invariant every feature in 0..@ledger.features.size {
       @ledger.features[feature]
         == (old @ledger.features)[feature]
