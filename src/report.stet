@@ -3,7 +3,7 @@ import unicode
 import ./clocks { Time }
 import ./labels { Labels }
 import ./ledger { Charge, Ledger }
-import ./requests { Request }
+import ./requests { Leak, Request }
 import ./survey { Survey }
 import ./trace { ComponentId, FeatureId, Slot }
 import ./units { milliamp_hours, percent, picocoulombs, seconds }
@@ -102,12 +102,21 @@ fn Unreleased.rows(self, labels: Labels) -> Text {
   unicode.format_table(cells, [:left, :left, :right, :right, :right, :right, :left])
 }
 
-fn request_sections(labels: Labels, survey: Survey) -> Text {
-  requests = survey.meter.requests
-  var leaked = Unreleased { window: survey.window }
-  for leak in requests.leaks {
+// The requests that the window blames, out of those that the whole trace never released.
+fn leaks_in(window: Window, leaks: [Leak]) -> Unreleased {
+  claim result.count == leaks.count(leak => window.meets(leak.request.since, leak.until))
+
+  var leaked = Unreleased { window }
+  for leak in leaks {
     leaked.add(leak.request, leak.until, leak.reason.description)
   }
+
+  leaked
+}
+
+fn request_sections(labels: Labels, survey: Survey) -> Text {
+  requests = survey.meter.requests
+  leaked = leaks_in(survey.window, requests.leaks)
 
   // The end record leaves none open, so these are only in a damaged trace.
   var open = Unreleased { window: survey.window }

@@ -8,9 +8,17 @@ import ./clocks { Time }
 pub data Window { from: Time = 0, to: Time? = none } where if to is some(end) { from < end }
 
 // No trace lasts past the largest Time, so no time is lost by stopping there.
-pub fn Window.end(self) -> Time { @to else Int.max_value() }
+pub fn Window.end(self) -> Time {
+  claim every time: Time {
+    if time < Int.max_value() { @has(time) == (@from <= time < result) }
+  }
 
-pub fn Window.has(self, time: Time) -> Bool { @from <= time and (@to is none or time < @end()) }
+  @to else Int.max_value()
+}
+
+pub fn Window.has(self, time: Time) -> Bool {
+  @from <= time and if @to is some(to) { time < to } else { true }
+}
 
 // A time outside the window moves to its nearer edge.
 pub fn Window.clamp(self, time: Time) -> Time { min(max(time, @from), @end()) }
@@ -22,5 +30,8 @@ pub fn Window.overlap(self, from: Time, until: Time) -> Time {
 
 // Whether an event or a request begins in the window, or lasts for some of its time.
 pub fn Window.meets(self, from: Time, until: Time) -> Bool {
+  claim result == any time: Time { @has(time) and (time == from or from < time < until) }
+
+  prove if @overlap(from, until) > 0 { @has(max(from, @from)) }
   @has(from) or @overlap(from, until) > 0
 }
