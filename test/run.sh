@@ -67,13 +67,38 @@ for charge in $(sed -n 4,12p out | awk '{ print $(NF - 2) }' | tr -d ,); do
 done
 test "$sum" -eq "$(awk '$1 == "total" { print $2 }' out | tr -d ,)"
 
+# So do the month's minutes, and its last day's stretches add up to that day's report.
+sum_of_charges() { tr -d , < out | awk 'NR > 1 { sum += $3 } END { printf "%.0f", sum }'; }
+expect_exit 0 "$PROGRAM" periods month.wpt --every 1m
+test "$(wc -l < out)" -eq 44642
+test "$(sum_of_charges)" -eq "$sum"
+expect_exit 0 "$PROGRAM" report month.wpt --from 30d
+last_day=$(awk '$1 == "total" { print $2 }' out | tr -d ,)
+expect_exit 0 "$PROGRAM" stretches month.wpt --from 30d
+test "$(sum_of_charges)" -eq "$last_day"
+
+# Periods are printed as they're found, however many there are.
+"$PROGRAM" periods month.wpt --every 0.000001 | head -n 3 > out
+expect_text out '0.000001        0.000002'
+
+# This watch leaks a request every second for a month. Copying those at each edge would take hours.
+{
+  printf 'WPT1\1\0\0\0\1\0\0\0\1\3cpu\6\0\0\0\7\0\0\0\7\0\0\0\7\0\0\0\1\4sync'
+  yes A10 | head -n 2678400 | tr '10\n' '\1\0\0'
+  printf '\301\0'
+} > leaky.wpt
+expect_exit 0 "$PROGRAM" periods leaky.wpt --every 1m
+test "$(wc -l < out)" -eq 44641
+expect_exit 0 "$PROGRAM" report leaky.wpt --from 1d --to 2d
+expect_text out 'Requests never released: 86400'
+
 head -c 100000 month.wpt > cut.wpt
 expect_exit 1 "$PROGRAM" report cut.wpt
 expect_text out 'The trace is damaged'
 expect_text err 'the trace is cut short'
 
 if [ -c /dev/full ]; then
-  for arguments in 'report cut.wpt' --help 'report --help' 'demo -h' 'help events'; do
+  for arguments in 'report cut.wpt' 'periods cut.wpt' --help 'report --help' 'demo -h' 'help events'; do
     expect_exit 3 sh -c '"$0" $1 > /dev/full' "$PROGRAM" "$arguments"
     expect_text err 'the output is incomplete'
   done
