@@ -279,15 +279,6 @@ fn Meter.charge_for(edit self, duration: Time, is_lost: Bool) {
   }
 
   for component, load in @loads {
-    invariant @ledger.total == old @ledger.total + current_of(@loads[..component]) * duration
-    invariant @ledger.unrequested
-      == old @ledger.unrequested
-        + if is_lost {
-          0
-        } else {
-          unrequested_current_of(@loads[..component], @requests.open) * duration
-        }
-
     invariant every feature in 0..@ledger.features.size {
       @ledger.features[feature]
         == (old @ledger.features)[feature]

@@ -118,8 +118,6 @@ pub fn windows_add_up(
   var both = Survey(header, Window { from: first.from, to: second.to })
   for event in events {
     invariant before.meter == both.meter and after.meter == both.meter
-    invariant before.window == first and after.window == second
-    invariant both.window.from == first.from and both.window.to == second.to
     invariant every account: Account {
       before.amount(account) + after.amount(account) == both.amount(account)
     }

@@ -32,6 +32,5 @@ pub fn Window.overlap(self, from: Time, until: Time) -> Time {
 pub fn Window.meets(self, from: Time, until: Time) -> Bool {
   claim result == any time: Time { @has(time) and (time == from or from < time < until) }
 
-  prove if @overlap(from, until) > 0 { @has(max(from, @from)) }
   @has(from) or @overlap(from, until) > 0
 }
