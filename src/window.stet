@@ -21,7 +21,17 @@ pub fn Window.has(self, time: Time) -> Bool {
 }
 
 // A time outside the window moves to its nearer edge.
-pub fn Window.clamp(self, time: Time) -> Time { min(max(time, @from), @end()) }
+pub fn Window.clamp(self, time: Time) -> Time {
+  claim if @has(time) {
+    result == time
+  } else if time < @from {
+    result == @from
+  } else {
+    @to == result
+  }
+
+  min(max(time, @from), @end())
+}
 
 // How much of this time is in the window.
 pub fn Window.overlap(self, from: Time, until: Time) -> Time {
