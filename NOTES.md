@@ -26,6 +26,7 @@
 - Both readers accept names that are shared. A feature isn't numbered for being named like a component, or `idle` or `total`.
 - Features with equal charge are ranked in the header's order.
 - Unreleased requests share a row of the report if they have the same feature, component, slot and ending. The row has their count, the first one's real start and their total time in the window. A request that the window doesn't list has no part in the row, not even as its first.
+- Rows of unreleased requests that were held equally long come in the order that their first requests ended. Of those still open at the end or the damage, the oldest comes first.
 - `compare` compares the header, each record in ticks, and where and why reading stops, since the old reader doesn't join the clocks.
 - A record that takes the time to 2^63 microseconds is damage to every command but `compare`.
 - A stretch names a component's holders in the order of their oldest open requests. A change in that order starts a new stretch, even if the holders are the same.

@@ -6,6 +6,7 @@ Reads a smartwatch's packed power trace, and says which features used the batter
 
     tmp/main demo tmp/day.wpt --hours 24   # record a made-up watch with the C writer
     tmp/main report tmp/day.wpt            # rank the features, and list requests never released
+    tmp/main periods tmp/day.wpt           # each hour's charge, and its largest cause
     tmp/main stretches tmp/day.wpt         # who is responsible for each stretch of time
     tmp/main events tmp/day.wpt            # each event, at its joined time
     tmp/main compare tmp/day.wpt           # the first difference from the C reader, if any
@@ -22,6 +23,22 @@ Features that have exactly the same name are printed with their numbers in the h
 
 The exit code is 1 if the trace is damaged, in which case the part before the damage is still shown. It's 2 for a bad argument or file, 3 if output or help was lost, and 4 if the readers differ. A closed pipe, as after `| head`, ends it quietly with 141. `demo` never replaces a file.
 
+## Finding when the battery drained
+`periods` cuts the trace into hours, or into periods of `--every T`. The last may be shorter.
+
+          from (s)       until (s)         picocoulombs    microamperes        lost (s)  largest cause
+          0.000000     3600.000000   14,047,919,482,602        3902.200      117.996170  workout
+       3600.000000     7200.000000    2,822,536,883,925         784.038      117.996170  weather
+
+To look at just the bad time, give `report`, `periods`, `stretches` or `events` a window:
+
+    tmp/main periods tmp/day.wpt --to 1h --every 5m
+    tmp/main report tmp/day.wpt --from 22m --to 40m
+
+The window includes `--from`, which is 0 by default, and not `--to`, which has no limit by default. A time has up to six decimal places, and is in seconds unless it ends with `m`, `h` or `d`: `90`, `0.25s` or `1.5h`. A `--from` past the end of what can be read is refused.
+
+The whole trace is still read. So earlier levels and requests carry into the window, damage anywhere exits with 1, and a request that's released after the window isn't blamed. One that was never released is listed if it began in the window or was held for some of its time. Its `held` is just the time in the window, while `first` and `until` are the real ones. The report's last two counts cover the window's events, taking an overflow at its start. `events` also prints an overflow that reaches into the window.
+
 ## How charge is divided
 A component's charge is its level's current, from the trace's header, times the microseconds that it spent there. That's a whole number of picocoulombs. The mAh and shares are rounded for reading, so they may not add up.
 
@@ -34,6 +51,8 @@ A component's charge is its level's current, from the trace's header, times the 
 
 The charge for lost time is an estimate, since the trace only says how long the watch ran and how long it slept. An overflow's running part is what its fast ticks alone add to the joined time, in whole microseconds, and the rest is asleep. Asleep, the processor is costed at level 0. Running, it's costed at its last known level, or at level 1 if that is 0. The other components stay at their last known levels.
 
+Where a window's edge falls between two events, each cause gets, before the edge, what it would if the trace ended there. Where it falls inside an overflow, the running part is divided in proportion to the time, rounding what's before the edge down to a microsecond. Either way, the rest of the charge falls after the edge.
+
 ## Limits
 - Exit code 0 means that a trace is well formed, and not that it's unchanged. There's no checksum, and most one-bit changes pass.
 - Times come from the ticks, and can drift from a wall clock by up to a slow tick for each sleep. The demo's watch gains 1.6 s a day.
@@ -41,7 +60,7 @@ The charge for lost time is an estimate, since the trace only says how long the 
 - `demo` and `compare` can't start their C code under a very small limit on file size, such as `ulimit -f 1`.
 
 ## What's proved
-These hold whenever the code returns an answer. Those about charge, requests and time are proved for the start of a trace and for each event, given the values that the reader decoded.
+These hold whenever the code returns an answer. Those about charge, requests, windows and time are proved for the start of a trace and for each event, given the values that the reader decoded.
 
 **Charge**
 - The charge of the features, idle use and unknown causes adds up exactly to the total, in the ledger and in the rows that the report is printed from. The total is the estimate for lost time, plus the components' current times the rest of the time, at the level that the trace last gave each.
@@ -49,11 +68,18 @@ These hold whenever the code returns an answer. Those about charge, requests and
 - An overflow record is never read as another kind. All of its time, and all the charge estimated for it, is marked unknown.
 - That estimate follows the rule above. The processor is never costed as on for the part of an overflow that it slept, and that part is less than a microsecond from what the slow ticks say.
 - Each of the report's rows of charge has its own feature's or cause's name, and the features' rows are in order of charge.
-- The stretches cover the events' time with no gap or overlap. One in lost time is marked lost, and any other lists the components that were on, each with just the features that held it throughout.
+- The stretches cover the events' time, as far as it's in the window, with no gap or overlap. One in lost time is marked lost, and any other lists the components that were on, each with just the features that held it throughout.
 
 **Requests**
 - A request is open from its acquire until it's released, its slot is reused, an overflow drops it or the trace ends.
 - A request is recorded as never released if its slot is reused, or if it's open at the trace's end. No other is.
+
+**Windows**
+- In the window that `report` measures, each cause gets just what the rules above give it, wherever the edges fall. The causes add up exactly to the window's total.
+- Two such windows that meet add up exactly, cause by cause and in lost time, to the window that spans them. The window with no limits has all of the trace's charge.
+- A feature is only charged in such a window if it held a component that was on, for some of the window's time outside an overflow. The window's part of an overflow is all lost time, and its charge is unknown.
+- Of the requests that the whole trace never released, the report counts just those that began in the window or were held for some of its time. It counts no other, so none that's released after the window.
+- The periods follow one another from the window's start to its end, or to the end of what can be read. None is empty, and only the last can be short. Their charges are only tested.
 
 **Time**
 - Time never runs backward, and is the ticks counted on the two clocks, rounded down to a microsecond just once. The fast clock counts while the processor is on, and the slow one otherwise.
@@ -61,21 +87,23 @@ These hold whenever the code returns an answer. Those about charge, requests and
 
 **Output**
 - If the output or the help can't be written, the exit code is 3, unless a closed pipe has ended the program first.
-- In the names that `report`, `stretches` and `events` print from, no two features are alike, and no two components are. Each is the header's name, with its number just if another of its kind has that name.
+- In the names that `report`, `periods`, `stretches` and `events` print from, no two features are alike, and no two components are. Each is the header's name, with its number just if another of its kind has that name.
 
 **Damage**
-- `report`, `stretches`, `events` and `compare` only succeed if the file is a header and complete records, the last of them `end`, and all of it was read. No such file can be cut short, at any byte, and still be one. This goes by the sizes of the parts, and not by whether their values are allowed.
+- `report`, `periods`, `stretches`, `events` and `compare` only succeed if the file is a header and complete records, the last of them `end`, and all of it was read. No such file can be cut short, at any byte, and still be one. This goes by the sizes of the parts, and not by whether their values are allowed.
 - No file makes the new reader or the joining of the clocks panic.
 
 ## What's only tested
 - That a good trace is accepted, that the values in its header and records are decoded as FORMAT.md says, and that a bad magic, tag or other value is refused, where and why. The new reader is compared with the C reader on generated traces, and on every cut and every one-byte change of a sample.
 - That `compare` notices a difference.
-- Each stretch's charge, the order of features with equal charge, the grouping of unreleased requests into rows, the report's last two counts, and all printing.
-- That the proved parts work together over a whole trace. A model of the watch checks that, from the C writer's calls to the printed report and stretches, on watches with up to 16 components, 64 features and 64 slots, and any rates and currents.
+- Each stretch's charge, the order of features with equal charge, the grouping of unreleased requests into rows and their times held, the list of those open where a trace breaks off, the report's last two counts, and all printing.
+- Each period's charge, current, lost time and largest cause, and that they agree with `report` on that period.
+- Reading times from the command line, refusing bad ones, and which events `events` prints in a window.
+- That the proved parts work together over a whole trace. A model of the watch checks that, from the C writer's calls to the printed report, periods and stretches, on watches with up to 16 components, 64 features and 64 slots, and any rates and currents. Its windows have edges at events, a microsecond from them, between them and inside overflows.
 - All of the C code, including that the writer keeps time across flushes. It runs in a sandbox with no files and no network.
 
 ## What's checked at run time
 Past the reader and the clocks, the code isn't proved free of panics. An index or a sum that's out of range, or an event that's out of order, would stop the program. Tests run every command on traces with changed bytes.
 
 ## Size
-A month of the demo's watch (10 million events, 37 MB) takes about a second to report on. The trace is held in memory, twice for `compare`. `report` and `stretches` also keep about 50 bytes for each request that was never released. A file that doesn't begin as a trace is refused without being read further.
+A month of the demo's watch (10 million events, 37 MB) takes about a second to report on, and about the same to cut into periods of a minute. The trace is held in memory, twice for `compare`. `report`, `periods` and `stretches` also keep about 50 bytes for each request that was never released. A file that doesn't begin as a trace is refused without being read further.
