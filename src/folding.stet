@@ -1,0 +1,50 @@
+// Folds brief stretches into the line before, so that the long ones stand out.
+import ./clocks { Time }
+import ./stretches { Activity, Stretch }
+import ./trace { FeatureId }
+
+// One or more stretches in a row. The span has all their time and charge, and the first's activity.
+pub data Line {
+  span: Stretch,
+  responsible: Text,
+  brief_count: Int = 0,  // How many of the stretches have another text.
+}
+
+fn names(activity: Activity, feature: FeatureId) -> Bool {
+  activity is :known(uses) and uses.any(use => use.cause is :held(holders) and holders.has(feature))
+}
+
+// Whether a line may show its own activity in place of another. Lost time has to stay marked, and
+// no feature may be named for time outside its own requests.
+fn may_hide(shown: Activity, hidden: Activity) -> Bool {
+  if hidden is :lost { return false }
+  :known(uses) = shown else return true
+  uses.all(use => {
+    :held(holders) = use.cause else return true
+    holders.all(feature => names(hidden, feature))
+  })
+}
+
+fn Line.takes_in(self, stretch: Stretch, responsible: Str, minimum: Time) -> Bool {
+  // Odd names can give two neighbors the same text, and a minimum of 0 leaves even those apart.
+  if minimum == 0 { return false }
+  is_brief = stretch.until - stretch.from < minimum
+  responsible == @responsible or (is_brief and may_hide(@span.activity, stretch.activity))
+}
+
+// Adds a stretch to the growing line. If it begins a new one, returns the line that it ends.
+pub fn fold(
+  edit growing: Line?,
+  take stretch: Stretch,
+  take responsible: Text,
+  minimum: Time,
+) -> Line? {
+  if edit growing is some(line) and line.takes_in(stretch, responsible, minimum) {
+    line.span.until = stretch.until
+    line.span.charge += stretch.charge
+    if responsible != line.responsible { line.brief_count += 1 }
+    return none
+  }
+
+  replace(edit growing, Line { span: stretch, responsible })
+}

@@ -1,0 +1,59 @@
+import ./ledger { Cause }
+import ./stretches { Use }
+
+fn use_of(component: Int, cause: Cause) -> Use { Use { component, level: 1, cause } }
+
+fn activity_named(name: Str) -> Activity {
+  match name {
+    "idle" => :known([])
+    "lost" => :lost
+    "nobody" => :known([use_of(0, :unrequested)])
+    "a" => :known([use_of(0, :held([0]))])
+    "b" => :known([use_of(0, :held([1]))])
+    "both" => :known([use_of(0, :held([0, 1]))])
+    "radio_a" => :known([use_of(1, :held([0]))])
+    else => panic("no such activity")
+  }
+}
+
+// Folds stretches that are given by name and length. Each draws 2 microamperes.
+fn folded(minimum: Time, stretches: [(Str, Int)]) -> Text {
+  var growing: Line? = none, lines = List<Line>(), now = 0
+  for (name, length) in stretches {
+    activity = activity_named(name)
+    stretch = Stretch { from: now, until: now + length, charge: 2 * length, activity }
+    if fold(edit growing, stretch, name, minimum) is some(ended) { lines.push(ended) }
+    now += length
+  }
+
+  if growing is some(last) { lines.push(last) }
+  expect lines.all(line => line.span.charge == 2 * (line.span.until - line.span.from))
+  lines
+    .map(line => "{line.span.from}-{line.span.until} {line.responsible} +{line.brief_count}")
+    .join(", ")
+}
+
+test folded {
+  5, []                                     => ""
+  5, [("a", 1), ("idle", 9)]                => "0-1 a +0, 1-10 idle +0"
+  5, [("idle", 9), ("a", 4), ("idle", 9)]   => "0-22 idle +1"
+  5, [("idle", 9), ("a", 5), ("idle", 9)]   => "0-9 idle +0, 9-14 a +0, 14-23 idle +0"
+  5, [("idle", 1), ("a", 1), ("idle", 1), ("b", 1)] => "0-4 idle +2"
+  5, [("idle", 9), ("a", 1), ("b", 1), ("a", 9)] => "0-11 idle +2, 11-20 a +0"
+  5, [("nobody", 9), ("idle", 1), ("a", 1)] => "0-11 nobody +2"
+  0, [("idle", 9), ("a", 1), ("idle", 9)]   => "0-9 idle +0, 9-10 a +0, 10-19 idle +0"
+}
+
+test "lost time only joins a line of lost time" {
+  name = each("idle", "nobody", "a")
+  expect folded(5, [(name, 9), ("lost", 1), (name, 9)])
+    == "0-9 {name} +0, 9-10 lost +0, 10-19 {name} +0"
+  expect folded(5, [("lost", 1), (name, 1), ("lost", 1)]) == "0-3 lost +1"
+}
+
+test "a line only takes in time that all of its features held something for" {
+  name = each("idle", "nobody", "b")
+  expect folded(5, [("a", 9), (name, 1)]) == "0-9 a +0, 9-10 {name} +0"
+  expect folded(5, [("both", 9), ("a", 1)]) == "0-9 both +0, 9-10 a +0"
+  expect folded(5, [("a", 9), ("both", 1), ("radio_a", 1)]) == "0-11 a +2"
+}
