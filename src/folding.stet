@@ -1,7 +1,11 @@
 // Folds brief stretches into the line before, so that the long ones stand out.
 import ./clocks { Time }
+import ./labels { Labels }
+import ./listing
 import ./stretches { Activity, Stretch }
+import ./timeline { Timeline }
 import ./trace { FeatureId }
+import ./window { Window }
 
 // One or more stretches in a row. The span has all their time and charge, and the first's activity.
 pub data Line {
@@ -33,7 +37,7 @@ fn Line.takes_in(self, stretch: Stretch, responsible: Str, minimum: Time) -> Boo
 }
 
 // Adds a stretch to the growing line. If it begins a new one, returns the line that it ends.
-pub fn fold(
+fn fold(
   edit growing: Line?,
   take stretch: Stretch,
   take responsible: Text,
@@ -47,4 +51,20 @@ pub fn fold(
   }
 
   replace(edit growing, Line { span: stretch, responsible })
+}
+
+pub fn each_line<E>(
+  edit timeline: Timeline,
+  window: Window,
+  minimum: Time,
+  visit: fn(Line) fails E,
+) {
+  labels = Labels(timeline.header())
+  var growing: Line? = none
+  stretches.each_stretch(edit timeline, window, stretch => {
+    responsible = listing.responsible_text(labels, stretch.activity)
+    if fold(edit growing, stretch, responsible, minimum) is some(ended) { visit(ended) }
+  })
+
+  if growing is some(last) { visit(last) }
 }

@@ -1,10 +1,11 @@
 // The lines of the commands that list a trace from start to end.
 import ./clocks { Event }
+import ./folding { Line }
 import ./labels { Labels }
 import ./ledger { Cause }
 import ./meter { Usage }
 import ./report
-import ./stretches { Stretch }
+import ./stretches { Activity }
 import ./units { average_microamps, picocoulombs, seconds }
 
 // The seconds of a month fit in this many columns.
@@ -44,8 +45,8 @@ fn cause_text(labels: Labels, cause: Cause) -> Text {
   }
 }
 
-pub fn stretch_line(labels: Labels, stretch: Stretch) -> Text {
-  responsible = match stretch.activity {
+pub fn responsible_text(labels: Labels, activity: Activity) -> Text {
+  match activity {
     :lost => cause_text(labels, :lost)
     :known([]) => cause_text(labels, :idle)
     :known(uses) => uses
@@ -54,9 +55,16 @@ pub fn stretch_line(labels: Labels, stretch: Stretch) -> Text {
       })
       .join("; ")
   }
+}
 
-  charge = picocoulombs(stretch.charge)
-  stretch_columns(seconds(stretch.from), seconds(stretch.until), charge, responsible)
+pub fn stretch_line(line: Line) -> Text {
+  (from, until) = (seconds(line.span.from), seconds(line.span.until))
+  charge = picocoulombs(line.span.charge)
+  if line.brief_count == 0 {
+    return stretch_columns(from, until, charge, line.responsible)
+  }
+
+  stretch_columns(from, until, charge, "{line.responsible} (+{line.brief_count} brief)")
 }
 
 // The columns that a period has in place of a stretch's last.

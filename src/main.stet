@@ -5,13 +5,13 @@ import system
 import ./clocks { Time }
 import ./compare
 import ./demo
+import ./folding
 import ./framing { is_whole }
 import ./labels { Labels }
 import ./listing
 import ./periods
 import ./reader { Reader }
 import ./report
-import ./stretches
 import ./survey { Survey }
 import ./timeline { Timeline }
 import ./trace { Damage }
@@ -23,9 +23,10 @@ import ./window { Window }
 type Command =
   | report(trace: cli.File, Edges)  // rank the features by charge, and list requests never released
   | periods(trace: cli.File, Edges, Periods)  // list each period's charge and its largest cause
-  | stretches(trace: cli.File, Edges)  // list who is responsible for each stretch of time
-  | events(trace: cli.File, Edges)  // list the events, with their times in seconds
-  | compare(trace: cli.File)  // check this reader's events against the old C reader's
+  // list who is responsible for each stretch of time
+  | stretches(trace: cli.File, Edges, Stretches)
+  | events(trace: cli.File, Edges)   // list the events, with their times in seconds
+  | compare(trace: cli.File)         // check this reader's events against the old C reader's
   | demo(new_trace: cli.File, Demo)  // record a made-up watch with the old C writer
 
 data Edges {
@@ -43,6 +44,10 @@ data Periods {
   length: TypedTime = TypedTime { micros: 1h.micros() },
 } where length.micros > 0, "--every can't be 0"
 
+data Stretches {
+  minimum: TypedTime?,  // fold stretches shorter than this time, such as 0.01, into the line before
+}
+
 data Demo {
   hours: demo.Hours = 24,  // how long to record
 }
@@ -50,6 +55,7 @@ data Demo {
 Command is cli.Cli
 Edges is cli.Cli { from as "--from T", to as "--to T" }
 Periods is cli.Cli { length as "--every T" }
+Stretches is cli.Cli { minimum as "--min T" }
 Demo is cli.Cli { hours as "--hours N" }
 
 type Failure =
@@ -131,15 +137,11 @@ fn print_periods(edit timeline: Timeline, edges: Edges, length: periods.Length) 
   })
 }
 
-fn print_stretches(edit timeline: Timeline, edges: Edges) {
-  (labels, window) = (Labels(timeline.header()), edges.window())
+fn print_stretches(edit timeline: Timeline, edges: Edges, minimum: Time) {
+  window = edges.window()
   with_output(add => {
     add(listing.stretch_heading())
-    stretches.each_stretch(
-      edit timeline,
-      window,
-      stretch => add(listing.stretch_line(labels, stretch)),
-    )
+    folding.each_line(edit timeline, window, minimum, line => add(listing.stretch_line(line)))
   })
 }
 
@@ -182,7 +184,9 @@ fn run(command: Command) {
     :periods(file, edges, options) => show_trace(file, edges, (edit timeline, _) => {
       print_periods(edit timeline, edges, options.length.micros)
     })
-    :stretches(file, edges) => show_trace(file, edges, print_stretches)
+    :stretches(file, edges, options) => show_trace(file, edges, (edit timeline, _) => {
+      print_stretches(edit timeline, edges, options.minimum?.micros else 0)
+    })
     :events(file, edges) => show_trace(file, edges, print_events)
     :compare(file) => print_comparison(read_trace(file))
     :demo(file, options) => save_demo(file.path(), options.hours)

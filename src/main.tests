@@ -462,6 +462,134 @@ test "a window that starts past damage is refused, and the damage is reported" w
   })
 }
 
+test "--min makes one line of a sleep that's broken only by step counts" with scenarios {
+  start = """
+          from (s)       until (s)         picocoulombs  responsible
+          0.000000        0.006000           10,842,000  cpu at 1: steps
+          0.006000        4.000000           84,214,000  idle (+3 brief)
+
+    """
+  later = """
+          from (s)       until (s)         picocoulombs  responsible
+         60.000000      125.008300        1,564,525,900  idle (+66 brief)
+        125.008300      132.008430       10,673,944,560  pulse at 2: heart_rate (+7 brief)
+        132.008430      133.000000        5,657,898,420  cpu at 2: heart_rate; pulse at 2: heart_rate
+
+    """
+  with_demo(() => {
+    expect run_command("stretches trace --to 4 --min 0.01") == CommandResult { stdout: start }
+    expect run_command("stretches trace --from 1m --to 133 --min 0.01s")
+      == CommandResult { stdout: later }
+  })
+}
+
+fn brief_stretches() -> List<u8> {
+  records = concat([
+    [0x10, 100, 0x40, 20, 0, 0, 0x00, 30, 0x41, 1, 1, 1, 0x11, 0],
+    [0x21, 2, 0x10, 100, 0x00, 50, 0x31, 100, 0x01, 50],
+  ])
+  samples.with_records(radio_watch(10_000, 100), records)
+}
+
+test "nothing is folded without --min, or with --min 0" with scenarios {
+  stdout = """
+          from (s)       until (s)         picocoulombs  responsible
+          0.000000        1.000000            8,000,000  idle
+          1.000000        1.002000            3,604,000  cpu at 1: unknown (no request)
+          1.002000        1.005000            5,406,000  cpu at 1: steps
+          1.005000        1.015000               80,000  idle
+          1.015000        1.035000            6,120,000  radio at 1: sync
+          1.035000        2.035000        5,206,000,000  radio at 2: sync
+          2.035000        2.040000           35,000,000  cpu at 1: steps; radio at 2: sync
+          2.040000        3.040000        5,206,000,000  radio at 2: sync
+          3.040000        3.540000        4,503,000,000  radio at 3: sync
+
+    """
+  with_trace(brief_stretches(), () => {
+    expect run_command(each("stretches trace", "stretches trace --min 0"))
+      == unfinished(brief_stretches(), stdout)
+  })
+}
+
+test "a stretch that lasts exactly --min isn't brief" with scenarios {
+  stdout = """
+          from (s)       until (s)         picocoulombs  responsible
+          0.000000        1.015000           17,090,000  idle (+2 brief)
+          1.015000        1.035000            6,120,000  radio at 1: sync
+          1.035000        3.040000       10,447,000,000  radio at 2: sync (+1 brief)
+          3.040000        3.540000        4,503,000,000  radio at 3: sync
+
+    """
+  with_trace(brief_stretches(), () => {
+    expect run_command("stretches trace --min 0.02") == unfinished(brief_stretches(), stdout)
+  })
+}
+
+test "it's the part of a stretch in the window that's brief" with scenarios {
+  stdout = """
+          from (s)       until (s)         picocoulombs  responsible
+          2.000000        3.100000        5,963,570,000  radio at 2: sync (+2 brief)
+
+    """
+  with_trace(brief_stretches(), () => {
+    expect run_command("stretches trace --min 0.25 --from 2 --to 3.1")
+      == unfinished(brief_stretches(), stdout)
+  })
+}
+
+test "--min hides no overflow, and names no feature outside its requests" with scenarios {
+  stdout = """
+          from (s)       until (s)         picocoulombs  responsible
+          1.000000        4.000000       15,015,000,000  radio at 2: steps (+2 brief)
+          4.000000        6.000000       10,010,000,000  radio at 2: sync
+          6.000000        8.000000       10,010,000,000  unknown (lost to overflow) (+1 brief)
+
+    """
+  with_trace(leaky_radio(), () => {
+    expect run_command("stretches trace --from 1 --min {each("2.5", "9223372036854.775807")}")
+      == CommandResult { stdout }
+  })
+}
+
+test "the count of brief stretches has no commas" with scenarios {
+  steps = List.filled_by(2000, place => Step { wait: 1, action: :set_level(1, 1 - place % 2) })
+  with_trace(samples.write(steps), () => {
+    expect run_command("stretches trace --min 1").stdout.ends_with("  idle (+1000 brief)\n")
+  })
+}
+
+test "--min goes by the text, even if the holders differ, unless it's 0" with scenarios {
+  header = Header { ..radio_watch(1, 1), features: ["a,", "a,", "a", "(0)"] }
+  records: List<u8> = [0x11, 0, 0x40, 0, 0, 1, 0x40, 1, 2, 1, 0x41, 0, 3, 1, 0xc1, 1]
+  with_trace(samples.with_records(header, records), () => {
+    expect run_command("stretches trace --min 0").stdout.lines()[1..] == [
+      "      0.000000        1.000000          306,000,000  radio at 1: a, (0)",
+      "      1.000000        2.000000          306,000,000  radio at 1: a, (0)",
+    ]
+    expect run_command("stretches trace --min 0.000001").stdout.lines()[1..]
+      == ["      0.000000        2.000000          612,000,000  radio at 1: a, (0)"]
+  })
+}
+
+test "a bad --min is refused as a bad --from is" with scenarios {
+  time = each("10ms", "-1", "0.0000001", "9223372036854.775808")
+  with_trace(leaky_radio(), () => {
+    stderr = run_command("stretches trace --from {time}").stderr.replace("--from", "--min")
+    expect stderr.contains("must be a time")
+    expect run_command("stretches trace --min {time}") == CommandResult { exit_code: 2, stderr }
+  })
+}
+
+test "only stretches takes --min, and its help says so" with scenarios {
+  with_trace(leaky_radio(), () => {
+    expect run_command("stretches --help").stdout.contains("--min T   fold stretches shorter")
+    for command in ["report trace", "periods trace", "events trace", "compare trace", "demo new"] {
+      outcome = run_command("{command} --min 1")
+      expect outcome.exit_code == 2 and outcome.stdout == "" and outcome.stderr.contains("--min")
+    }
+  })
+}
+
 // Two features are named alarm, and two components and a feature are named led.
 fn namesakes() -> List<u8> {
   led = Component { name: "led", microamps: [1, 100, 2560, 5200] }
@@ -620,7 +748,7 @@ test "changed bytes stop each command where they stop the old reader" (seed: u64
     }
 
     // Damage counts even if it comes after the window.
-    for command in ["report", "periods --every 7", "stretches", "events"] {
+    for command in ["report", "periods --every 7", "stretches", "stretches --min 7", "events"] {
       outcome = run_command("{command} trace --to 1m")
       expect (outcome.exit_code, outcome.stderr) == expected
     }

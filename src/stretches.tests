@@ -1,5 +1,5 @@
+import ./folding
 import ./generated
-import ./labels { Labels }
 import ./listing
 import ./model { Model }
 import ./samples { Script }
@@ -31,12 +31,7 @@ test "each printed stretch has the model's times, charge and names" (seed: u64) 
   bytes = recording.trace()
   for window in [Window {}] + generated.windows(bytes, seed) {
     var timeline = Timeline.open(bytes), lines = List<Text>()
-    labels = Labels(timeline.header())
-    each_stretch(
-      edit timeline,
-      window,
-      stretch => lines.push(listing.stretch_line(labels, stretch)),
-    )
+    folding.each_line(edit timeline, window, 0, line => lines.push(listing.stretch_line(line)))
 
     expected = Model.of(recording, window).stretches.map(stretch => {
       times = "{model.seconds(stretch.from)} {model.seconds(stretch.until)}"
