@@ -1,5 +1,9 @@
+import random
+import ./generated
 import ./ledger { Cause }
+import ./model { Model, ModelStretch }
 import ./stretches { Use }
+import ./survey { Survey }
 
 fn use_of(component: Int, cause: Cause) -> Use { Use { component, level: 1, cause } }
 
@@ -56,4 +60,55 @@ test "a line only takes in time that all of its features held something for" {
   expect folded(5, [("a", 9), (name, 1)]) == "0-9 a +0, 9-10 {name} +0"
   expect folded(5, [("both", 9), ("a", 1)]) == "0-9 both +0, 9-10 a +0"
   expect folded(5, [("a", 9), ("both", 1), ("radio_a", 1)]) == "0-11 a +2"
+}
+
+fn lines_of(bytes: [u8], window: Window, minimum: Time) -> List<Line> {
+  var timeline = Timeline.open(bytes), lines = List<Line>()
+  each_line(edit timeline, window, minimum, line => lines.push(line))
+  lines
+}
+
+// The least and the greatest that fold, one stretch's length, and a microsecond more.
+fn minimums(stretches: [ModelStretch], seed: u64) -> List<Int> {
+  var rng = random.new(seed)
+  length = rng.choice(stretches).map(stretch => stretch.until - stretch.from) else 0
+  [1, length, length + 1, Int.max_value()]
+}
+
+fn expected_line(stretches: [ModelStretch]) -> Text {
+  (first, last) = (stretches[0], stretches[stretches.size - 1])
+  charge = model.picocoulombs(stretches.sum(stretch => stretch.charge))
+  line = "{model.seconds(first.from)} {model.seconds(last.until)} {charge} {first.responsible}"
+  others = stretches.count(stretch => stretch.responsible != first.responsible)
+  if others == 0 { line } else { "{line} (+{others} brief)" }
+}
+
+test "each printed line has the model's times, charge, names and count" (seed: u64) {
+  recording = generated.recording(seed)
+  bytes = recording.trace()
+  for window in [Window {}] + generated.windows(bytes, seed) {
+    expected = Model.of(recording, window)
+    for minimum in minimums(expected.stretches, seed) {
+      expect lines_of(bytes, window, minimum)
+          .map(line => model.unpadded(listing.stretch_line(line)))
+        == expected.lines(minimum).map(stretches => expected_line(stretches))
+    }
+  }
+}
+
+test "the lines cover the report's time, and add up to its total" (seed: u64) {
+  recording = generated.recording(seed)
+  (bytes, whole) = (recording.trace(), Model.of(recording))
+  for window in [Window {}] + generated.windows(bytes, seed) {
+    var timeline = Timeline.open(bytes), survey = Survey(timeline.header(), window)
+    while timeline.next() is some(event) { survey.apply(event) }
+
+    usage = survey.usage()
+    for minimum in minimums(whole.stretches, seed) {
+      spans = lines_of(bytes, window, minimum).map(line => line.span)
+      expect spans.map(span => span.from) + [usage.until]
+        == [usage.from] + spans.map(span => span.until)
+      expect spans.sum(span => span.charge) == usage.ledger.total
+    }
+  }
 }

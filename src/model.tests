@@ -12,8 +12,15 @@ fn ModelRequest.leak(self, until: Int, reason: LeakReason) -> Leak {
   Leak { request, until, reason }
 }
 
-// `responsible` is as the stretches command prints it.
-pub data ModelStretch { from: Int, until: Int, charge: i128, responsible: Text }
+pub const lost_text = "unknown (lost to overflow)"
+
+pub data ModelStretch {
+  from: Int,
+  until: Int,
+  charge: i128,
+  responsible: Text,   // This is as the stretches command prints it.
+  holders: List<Int>,  // The features that hold a component that's on.
+}
 
 // How the watch stood when an overflow began.
 pub data ModelLoss { from: Int, slow_ticks: Int, levels: List<Int> }
@@ -98,10 +105,17 @@ pub fn Model.listed_leaks(self) -> List<Leak> {
   @leaks.filter(leak => @is_in_window(leak.request.since) or @time_held(leak) > 0)
 }
 
-fn Model.add_stretch(edit self, from: Int, until: Int, charge: i128, responsible: Str) {
+fn Model.add_stretch(
+  edit self,
+  from: Int,
+  until: Int,
+  charge: i128,
+  responsible: Str,
+  holders: [Int],
+) {
   if from == until { return }
   if @stretches.last()?.responsible != responsible {
-    @stretches.push(ModelStretch { from, until, charge: 0, responsible })
+    @stretches.push(ModelStretch { from, until, charge: 0, responsible, holders })
   }
 
   edit stretch = @stretches[@stretches.size - 1]
@@ -134,7 +148,7 @@ fn Model.charge_loss(edit self, loss: ModelLoss) {
   charge = @loss_charge(loss, end) - @loss_charge(loss, start)
   @accounts.get_or_insert("lost", 0) += charge
   @lost_time += end - start
-  @add_stretch(loss.from + start, loss.from + end, charge, "unknown (lost to overflow)")
+  @add_stretch(loss.from + start, loss.from + end, charge, lost_text, [])
 }
 
 // A negative sign takes the shares back.
@@ -174,7 +188,27 @@ fn Model.charge(edit self) {
   }
 
   responsible = if uses.is_empty() { "idle" } else { uses.join("; ") }
-  @add_stretch(from + start, from + end, i128(@whole_current()) * (end - start), responsible)
+  holders = @requests.filter(open => @levels[open.component] > 0).map(open => open.feature)
+  charge = i128(@whole_current()) * (end - start)
+  @add_stretch(from + start, from + end, charge, responsible, holders)
+}
+
+// The stretches that share each line, with this --min.
+pub fn Model.lines(self, minimum: Int) -> List<List<ModelStretch>> {
+  var lines = List<List<ModelStretch>>()
+  for stretch in @stretches {
+    if not (lines.last() is some(line) and joins(stretch, line[0], minimum)) { lines.push([]) }
+    lines[lines.size - 1].push(stretch)
+  }
+
+  lines
+}
+
+fn joins(stretch: ModelStretch, first: ModelStretch, minimum: Int) -> Bool {
+  stretch.responsible == first.responsible
+    or (stretch.until - stretch.from < minimum
+      and stretch.responsible != lost_text
+      and Set.of(stretch.holders).has_all(Set.of(first.holders)))
 }
 
 fn Model.flush(edit self) {
