@@ -18,9 +18,19 @@ fn names(activity: Activity, feature: FeatureId) -> Bool {
   activity is :known(uses) and uses.any(use => use.cause is :held(holders) and holders.has(feature))
 }
 
+spec fn is_holder_in(activity: Activity, feature: FeatureId) -> Bool {
+  :known(uses) = activity else return false
+  any use in uses { use.cause is :held(holders) and holders.has(feature) }
+}
+
 // Whether a line may show its own activity in place of another. Lost time has to stay marked, and
 // no feature may be named for time outside its own requests.
 fn may_hide(shown: Activity, hidden: Activity) -> Bool {
+  claim result
+    == (hidden is not :lost and every feature: FeatureId {
+      if is_holder_in(shown, feature) { is_holder_in(hidden, feature) }
+    })
+
   if hidden is :lost { return false }
   :known(uses) = shown else return true
   uses.all(use => {
@@ -36,13 +46,41 @@ fn Line.takes_in(self, stretch: Stretch, responsible: Str, minimum: Time) -> Boo
   responsible == @responsible or (is_brief and may_hide(@span.activity, stretch.activity))
 }
 
+spec fn charge_of(line: Line?) -> Int {
+  if line is some(found) { found.span.charge } else { 0 }
+}
+
 // Adds a stretch to the growing line. If it begins a new one, returns the line that it ends.
-fn fold(
-  edit growing: Line?,
-  take stretch: Stretch,
-  take responsible: Text,
-  minimum: Time,
-) -> Line? {
+fn fold(edit growing: Line?, stretch: Stretch, responsible: Str, minimum: Time) -> Line? {
+  // A stretch joins just if it has the line's text, or is brief and may be hidden.
+  spec joins = old growing is some(line)
+    and minimum > 0
+    and (responsible == line.responsible
+      or (stretch.until - stretch.from < minimum
+        and may_hide(line.span.activity, stretch.activity)))
+  claim if joins and old growing is some(before) {
+    result is none
+      and growing is some(line)
+      and line.span.from == before.span.from
+      and line.span.until == stretch.until
+      and line.span.activity == before.span.activity
+      and line.responsible == before.responsible
+      and line.brief_count
+        == before.brief_count + if responsible == line.responsible { 0 } else { 1 }
+  } else {
+    result == old growing and growing == Line { span: stretch, responsible, brief_count: 0 }
+  }
+
+  // No charge is lost or counted twice.
+  claim charge_of(result) + charge_of(growing) == charge_of(old growing) + stretch.charge
+
+  // No other text stands for lost time, or names a feature that held nothing in the stretch.
+  claim growing is some(line)
+    and (line.responsible == responsible
+      or (stretch.activity is not :lost and every feature: FeatureId {
+        if is_holder_in(line.span.activity, feature) { is_holder_in(stretch.activity, feature) }
+      }))
+
   if edit growing is some(line) and line.takes_in(stretch, responsible, minimum) {
     line.span.until = stretch.until
     line.span.charge += stretch.charge
