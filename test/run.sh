@@ -77,6 +77,12 @@ last_day=$(awk '$1 == "total" { print $2 }' out | tr -d ,)
 expect_exit 0 "$PROGRAM" stretches month.wpt --from 30d
 test "$(sum_of_charges)" -eq "$last_day"
 
+# Folded, the month's lines still meet, add up to its total and mark each of its overflows.
+expect_exit 0 "$PROGRAM" stretches month.wpt --min 0.01
+test "$(sum_of_charges)" -eq "$sum"
+awk 'NR > 2 && $1 != until { exit 1 } { until = $2 }' out
+test "$(grep -c 'lost to overflow' out)" -eq 744
+
 # Periods are printed as they're found, however many there are.
 "$PROGRAM" periods month.wpt --every 0.000001 | head -n 3 > out
 expect_text out '0.000001        0.000002'
