@@ -51,34 +51,40 @@ spec fn charge_of(line: Line?) -> Int {
 }
 
 // Adds a stretch to the growing line. If it begins a new one, returns the line that it ends.
-fn fold(edit growing: Line?, stretch: Stretch, responsible: Str, minimum: Time) -> Line? {
+fn fold(
+  edit growing: Line?,
+  take stretch: Stretch,
+  take responsible: Text,
+  minimum: Time,
+) -> Line? {
+  spec added = old stretch
+  spec text = old responsible
+
   // A stretch joins just if it has the line's text, or is brief and may be hidden.
   spec joins = old growing is some(line)
     and minimum > 0
-    and (responsible == line.responsible
-      or (stretch.until - stretch.from < minimum
-        and may_hide(line.span.activity, stretch.activity)))
+    and (text == line.responsible
+      or (added.until - added.from < minimum and may_hide(line.span.activity, added.activity)))
   claim if joins and old growing is some(before) {
     result is none
       and growing is some(line)
       and line.span.from == before.span.from
-      and line.span.until == stretch.until
+      and line.span.until == added.until
       and line.span.activity == before.span.activity
       and line.responsible == before.responsible
-      and line.brief_count
-        == before.brief_count + if responsible == line.responsible { 0 } else { 1 }
+      and line.brief_count == before.brief_count + if text == line.responsible { 0 } else { 1 }
   } else {
-    result == old growing and growing == Line { span: stretch, responsible, brief_count: 0 }
+    result == old growing and growing == Line { span: added, responsible: text, brief_count: 0 }
   }
 
   // No charge is lost or counted twice.
-  claim charge_of(result) + charge_of(growing) == charge_of(old growing) + stretch.charge
+  claim charge_of(result) + charge_of(growing) == charge_of(old growing) + added.charge
 
   // No other text stands for lost time, or names a feature that held nothing in the stretch.
   claim growing is some(line)
-    and (line.responsible == responsible
-      or (stretch.activity is not :lost and every feature: FeatureId {
-        if is_holder_in(line.span.activity, feature) { is_holder_in(stretch.activity, feature) }
+    and (line.responsible == text
+      or (added.activity is not :lost and every feature: FeatureId {
+        if is_holder_in(line.span.activity, feature) { is_holder_in(added.activity, feature) }
       }))
 
   if edit growing is some(line) and line.takes_in(stretch, responsible, minimum) {
