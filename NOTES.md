@@ -2,6 +2,7 @@
 
 ## Open questions
 - Should `stretches --min` fold every brief stretch, as its ticket says? That would break rules 2 and 3, which the ticket doesn't name, so they're kept. A brief stretch begins a new line if it's lost time and the line before isn't, or if that line names a feature that the stretch doesn't. Rule 2 is taken to cover whom a line calls responsible, though its charge is the whole watch's. If it's only about the charges in `report` and `periods`, the second exception can go.
+- Should a line of lost time take in the brief stretches after it? It does, as the ticket says, since no rule forbids it. But that line can then be far longer than the time that was lost: with `--min 1`, it's nearly all of the demo's day.
 
 ## Rules that must always hold
 1. The charge of the features, idle use and unknown causes adds up exactly to the total, in whole units.
@@ -35,7 +36,6 @@
 - A stretch names a component's holders in the order of their oldest open requests. A change in that order starts a new stretch, even if the holders are the same.
 - A stretch's charge is the whole watch's, including the components that are resting.
 - With `--min`, a brief stretch can join a feature's line if the feature holds any component that's on in it, even another than the line names.
-- A line of lost time takes in the brief stretches after it, as any other does. So with `--min` it can be longer than the time that was lost.
 - Names with commas can give different holders the same `responsible` text. Any `--min` above 0 joins such neighbors, and `--min 0` doesn't.
 - `report` prints the window's line if either option is given, even `--from 0`.
 - A `--to` exactly at the trace's end leaves out the events and requests that begin at that moment. A later one takes them in, though `report` prints the same `until` for both.

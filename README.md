@@ -39,6 +39,23 @@ The window includes `--from`, which is 0 by default, and not `--to`, which has n
 
 The whole trace is still read. So earlier levels and requests carry into the window, damage anywhere exits with 1, and a request that's released after the window isn't blamed. One that was never released is listed if it began in the window or was held for some of its time. Its `held` is just the time in the window, while `first` and `until` are the real ones. The report's last two counts cover the window's events, taking an overflow at its start. `events` also prints an overflow that reaches into the window.
 
+## Finding the long stretches
+`stretches --min T` folds brief stretches into the line before. T is written as for `--from`, and a stretch is brief if its part in the window lasts less than that. `--min 0` folds nothing.
+
+    tmp/main stretches tmp/day.wpt --to 4 --min 0.01
+
+          from (s)       until (s)         picocoulombs  responsible
+          0.000000        0.006000           10,842,000  cpu at 1: steps
+          0.006000        4.000000           84,214,000  idle (+3 brief)
+
+The first stretch begins a line. A later one joins the line before if it's brief, or has the same `responsible` text. The line gains its time and charge, keeps its own text, and ends with a count of the stretches whose text differed. So its charge can include other features' use. The lines cover the same time as without `--min`, and add up to `report`'s total.
+
+Two kinds of brief stretch begin a new line anyway:
+- Time lost to an overflow only joins a line of lost time, so it's always marked unknown.
+- A stretch doesn't join a line that names a feature that it doesn't name itself, so no feature is responsible for time outside its own requests.
+
+Keep T below the stretches that you want to see. The demo's step count cuts every known stretch to under a second, so `--min 1` folds nearly all of its day into the first overflow's line.
+
 ## How charge is divided
 A component's charge is its level's current, from the trace's header, times the microseconds that it spent there. That's a whole number of picocoulombs. The mAh and shares are rounded for reading, so they may not add up.
 
@@ -68,7 +85,8 @@ These hold whenever the code returns an answer. Those about charge, requests, wi
 - An overflow record is never read as another kind. All of its time, and all the charge estimated for it, is marked unknown.
 - That estimate follows the rule above. The processor is never costed as on for the part of an overflow that it slept, and that part is less than a microsecond from what the slow ticks say.
 - Each of the report's rows of charge has its own feature's or cause's name, and the features' rows are in order of charge.
-- The stretches cover the events' time, as far as it's in the window, with no gap or overlap. One in lost time is marked lost, and any other lists the components that were on, each with just the features that held it throughout.
+- Before `--min` folds them, the stretches cover the events' time, as far as it's in the window, with no gap or overlap. One in lost time is marked lost, and any other lists the components that were on, each with just the features that held it throughout.
+- Given a stretch and its text, `--min` joins it to the line before or begins a new one, just as described above, and neither loses its charge nor counts it twice. A stretch only joins a line with another text if it isn't lost time, and has each of that line's features among its holders.
 
 **Requests**
 - A request is open from its acquire until it's released, its slot is reused, an overflow drops it or the trace ends.
@@ -97,6 +115,7 @@ These hold whenever the code returns an answer. Those about charge, requests, wi
 - That a good trace is accepted, that the values in its header and records are decoded as FORMAT.md says, and that a bad magic, tag or other value is refused, where and why. The new reader is compared with the C reader on generated traces, and on every cut and every one-byte change of a sample.
 - That `compare` notices a difference.
 - Each stretch's charge, the order of features with equal charge, the grouping of unreleased requests into rows and their times held, the list of those open where a trace breaks off, the report's last two counts, and all printing.
+- That the lines of `stretches --min`, taken together, cover the window with no gap or overlap, and add up to `report`'s total.
 - Each period's charge, current, lost time and largest cause, and that they agree with `report` on that period.
 - Reading times from the command line, refusing bad ones, and which events `events` prints in a window.
 - That the proved parts work together over a whole trace. A model of the watch checks that, from the C writer's calls to the printed report, periods and stretches, on watches with up to 16 components, 64 features and 64 slots, and any rates and currents. Its windows have edges at events, a microsecond from them, between them and inside overflows.
