@@ -77,26 +77,33 @@ Where a window's edge falls between two events, each cause gets, before the edge
 - `demo` and `compare` can't start their C code under a very small limit on file size, such as `ulimit -f 1`.
 
 ## What's proved
-These hold whenever the code returns an answer. Those about charge, requests, windows and time are proved for the start of a trace and for each event, given the values that the reader decoded.
+These hold unless a run-time check stops the program. The rules about charge, requests, stretches, windows and time are proved one step at a time. Three jobs around them are only tested: decoding the file's values, passing the right options and results between the proved parts, and printing.
 
 **Charge**
-- The charge of the features, idle use and unknown causes adds up exactly to the total, in the ledger and in the rows that the report is printed from. The total is the estimate for lost time, plus the components' current times the rest of the time, at the level that the trace last gave each.
+- The charge of the features, idle use and unknown causes adds up exactly to the total, and so do the report's rows.
+- Outside lost time, each component is costed at the level that the trace last gave it. The total is that charge, plus the estimate for lost time.
 - Between two events, a feature pays an equal share, to within a picocoulomb, of each component that's on and that it has a request open for. It pays nothing else. Idle use is just what the resting components draw.
 - An overflow record is never read as another kind. All of its time, and all the charge estimated for it, is marked unknown.
 - That estimate follows the rule above. The processor is never costed as on for the part of an overflow that it slept, and that part is less than a microsecond from what the slow ticks say.
 - Each of the report's rows of charge has its own feature's or cause's name, and the features' rows are in order of charge.
-- Before `--min` folds them, the stretches cover the events' time, as far as it's in the window, with no gap or overlap. One in lost time is marked lost, and any other lists the components that were on, each with just the features that held it throughout.
-- Given a stretch and its text, `--min` joins it to the line before or begins a new one, just as described above, and neither loses its charge nor counts it twice. A stretch only joins a line with another text if it isn't lost time, and has each of that line's features among its holders.
+
+**Stretches**
+- The stretches cover the trace's time in the window, with no gap or overlap.
+- A stretch in lost time is marked lost. Any other lists the components that were on, each with just the features that held it throughout.
+- Given its `responsible` text, each stretch joins the line before or begins a new one by the rules for `--min` above. Its charge is added exactly once.
+- A stretch of lost time never joins a line with a different text. Nor does any other stretch, if that line names a feature that held nothing in it.
+
+The `responsible` text and the printed lines are only tested, with or without `--min`. The tests check that the lines cover the window, and add up to `report`'s total.
 
 **Requests**
 - A request is open from its acquire until it's released, its slot is reused, an overflow drops it or the trace ends.
-- A request is recorded as never released if its slot is reused, or if it's open at the trace's end. No other is.
+- A request is recorded as never released if its slot is reused outside lost time, or if it's open at the trace's `end` record. No other is.
 
 **Windows**
-- In the window that `report` measures, each cause gets just what the rules above give it, wherever the edges fall. The causes add up exactly to the window's total.
-- Two such windows that meet add up exactly, cause by cause and in lost time, to the window that spans them. The window with no limits has all of the trace's charge.
-- A feature is only charged in such a window if it held a component that was on, for some of the window's time outside an overflow. The window's part of an overflow is all lost time, and its charge is unknown.
-- Of the requests that the whole trace never released, the report counts just those that began in the window or were held for some of its time. It counts no other, so none that's released after the window.
+- In `report`'s window, each cause gets just what the rules above give it, wherever the edges fall. The causes add up exactly to the window's total.
+- Two windows that meet add up exactly, cause by cause and in lost time, to the window that spans them. The window with no limits has all of the trace's charge.
+- A feature is only charged in a window if it held a component that was on, for some of the window's time outside an overflow. The window's part of an overflow is all lost time, and its charge is unknown.
+- The report's count of requests never released has just those that began in the window or were held for some of its time. One that's released after the window isn't counted. The rows under that count are only tested.
 - The periods follow one another from the window's start to its end, or to the end of what can be read. None is empty, and only the last can be short. Their charges are only tested.
 
 **Time**
@@ -105,17 +112,16 @@ These hold whenever the code returns an answer. Those about charge, requests, wi
 
 **Output**
 - If the output or the help can't be written, the exit code is 3, unless a closed pipe has ended the program first.
-- In the names that `report`, `periods`, `stretches` and `events` print from, no two features are alike, and no two components are. Each is the header's name, with its number just if another of its kind has that name.
+- No two features are given the same name to print, and no two components are. Each keeps its name from the header, and its number is added only when another of its kind shares that name.
 
 **Damage**
-- `report`, `periods`, `stretches`, `events` and `compare` only succeed if the file is a header and complete records, the last of them `end`, and all of it was read. No such file can be cut short, at any byte, and still be one. This goes by the sizes of the parts, and not by whether their values are allowed.
+- `report`, `periods`, `stretches`, `events` and `compare` only succeed if the file is a header and complete records, the last of them `end`, and all of it was read. No such file can be cut short, at any byte, and still be one. Refusing a complete file for a bad value is only tested.
 - No file makes the new reader or the joining of the clocks panic.
 
 ## What's only tested
 - That a good trace is accepted, that the values in its header and records are decoded as FORMAT.md says, and that a bad magic, tag or other value is refused, where and why. The new reader is compared with the C reader on generated traces, and on every cut and every one-byte change of a sample.
 - That `compare` notices a difference.
 - Each stretch's charge, the order of features with equal charge, the grouping of unreleased requests into rows and their times held, the list of those open where a trace breaks off, the report's last two counts, and all printing.
-- That the lines of `stretches --min`, taken together, cover the window with no gap or overlap, and add up to `report`'s total.
 - Each period's charge, current, lost time and largest cause, and that they agree with `report` on that period.
 - Reading times from the command line, refusing bad ones, and which events `events` prints in a window.
 - That the proved parts work together over a whole trace. A model of the watch checks that, from the C writer's calls to the printed report, periods and stretches, on watches with up to 16 components, 64 features and 64 slots, and any rates and currents. Its windows have edges at events, a microsecond from them, between them and inside overflows.
