@@ -1,7 +1,9 @@
 // These tests run the real main on a simulated machine.
 import random
 import system { Disk, Fs }
-import server/scenarios { CommandResult, read_file, run_command, start_command, write_file }
+import server/scenarios {
+  CommandResult, read_file, read_file_bytes, run_command, start_command, write_file,
+}
 import ./generated
 import ./old_reader { OldReader }
 import ./samples { Recording, Step }
@@ -752,6 +754,47 @@ test "changed bytes stop each command where they stop the old reader" (seed: u64
       outcome = run_command("{command} trace --to 1m")
       expect (outcome.exit_code, outcome.stderr) == expected
     }
+  })
+}
+
+fn zeros(size: Size) -> List<u8> { List.filled(size, u8(0)) }
+
+fn zero_run_error(offset: Size) -> Text {
+  "watchtrace: byte {offset}: the trace has a run of zero bytes\n"
+}
+
+test "a block of zeros is damage to every command but compare" with scenarios {
+  with_demo(() => {
+    whole = read_file_bytes("trace") else panic("the demo wasn't saved")
+    write_file("trace", concat([whole[..40_960], zeros(4096), whole[40_960 + 4096..]]))
+    for command in ["report", "periods", "stretches", "events"] {
+      outcome = run_command("{command} trace")
+      expect (outcome.exit_code, outcome.stderr) == (1, zero_run_error(40_963))
+    }
+
+    expect run_command("compare trace").exit_code == 0
+  })
+}
+
+test "64 zeros are damage, but only counting from where a record should begin" with scenarios {
+  // The first run has 64 too, but one of them is the ticks of the record before.
+  records = concat([
+    [0x41, 100, 1, 1, 0x11, 0],
+    zeros(63),
+    [100, 0x21, 50, 0x31, 100],
+    zeros(64),
+    [0x01, 100],
+  ])
+  stdout = """
+          from (s)       until (s)         picocoulombs  responsible
+          0.000000        1.000000            8,000,000  idle
+          1.000000        2.500000          459,000,000  radio at 1: sync
+          2.500000        3.500000        5,206,000,000  radio at 2: sync
+
+    """
+  with_trace(samples.with_records(radio_watch(10_000, 100), records), () => {
+    expect run_command("stretches trace")
+      == CommandResult { exit_code: 1, stdout, stderr: zero_run_error(141) }
   })
 }
 
