@@ -56,6 +56,11 @@ pub spec fn is_whole(bytes: [u8]) -> Bool {
   after_header(bytes) is some(records) and runs_to_end(records)
 }
 
+// Whether 64 zero bytes in a row begin at this offset.
+pub spec fn is_zero_run(bytes: [u8], offset: Int) -> Bool {
+  0 <= offset <= bytes.size - 64 and every place in offset..offset + 64 { bytes[place] == 0 }
+}
+
 // No whole trace can be cut, at any byte, so that it's still whole.
 pub proof fn cut_is_never_whole(bytes: [u8], size: Int) {
   require is_whole(bytes), 0 <= size < bytes.size

@@ -5,7 +5,7 @@ import server/scenarios {
   CommandResult, read_file, read_file_bytes, run_command, start_command, write_file,
 }
 import ./generated
-import ./old_reader { OldReader }
+import ./old_reader { Decoder, OldReader }
 import ./samples { Recording, Step }
 import ./trace { Component, Header }
 
@@ -795,6 +795,39 @@ test "64 zeros are damage, but only counting from where a record should begin" w
   with_trace(samples.with_records(radio_watch(10_000, 100), records), () => {
     expect run_command("stretches trace")
       == CommandResult { exit_code: 1, stdout, stderr: zero_run_error(141) }
+  })
+}
+
+// The first place where the old reader finds a record, and the next 64 bytes are zeros.
+fn first_zero_run(bytes: [u8]) -> Size? {
+  var decoder = Decoder.open(bytes) catch _ { return none }
+  for reading in decoder.read(u16.max_value()) {
+    :record(record) = reading else break
+    if bytes[record.offset..].first_items(64) == zeros(64) { return record.offset }
+  }
+
+  none
+}
+
+test "zeros anywhere stop a command at their first run, or are read" (seed: u64) with scenarios {
+  whole = generated.recording(seed).trace()
+  var rng = random.new(seed)
+  (start, size) = (rng.between(0, whole.size), rng.between(56, 90))
+  bytes = concat([whole[..start], zeros(size), whole[rng.between(start, whole.size)..]])
+  with_trace(bytes, () => {
+    compared = run_command("compare trace")
+    for command in ["report", "periods --to 1d", "stretches", "events", "events --to 1"] {
+      outcome = run_command("{command} trace")
+      if outcome.stderr.ends_with("292,000 years\n") {
+        expect outcome.exit_code == 1  // The old reader doesn't join the clocks.
+      } else if first_zero_run(bytes) is some(offset) {
+        write_file("earlier", bytes[..offset])
+        stdout = run_command("{command} earlier").stdout
+        expect outcome == CommandResult { exit_code: 1, stdout, stderr: zero_run_error(offset) }
+      } else {
+        expect (outcome.exit_code, outcome.stderr) == (compared.exit_code, compared.stderr)
+      }
+    }
   })
 }
 

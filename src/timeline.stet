@@ -2,7 +2,7 @@
 must not panic
 
 import ./clocks { Clocks, Event }
-import ./framing { is_whole }
+import ./framing { is_whole, is_zero_run }
 import ./reader { Reader }
 import ./trace { Damage, Header }
 
@@ -30,6 +30,11 @@ pub fn Timeline.next(edit self) -> Event? {
   // It only stops without damage once a whole trace has been read through its end record.
   claim if result is none and @damage is none {
     Reader.next returned :finished and is_whole(@bytes())
+  }
+
+  // No event comes from a run of zeros.
+  claim every Reader.next(_) returned reading {
+    if reading is :record(record) and is_zero_run(@bytes(), record.offset) { result is none }
   }
 
   // No event begins before the last one ended.

@@ -21,3 +21,20 @@ test "a good end record doesn't undo the damage before it" {
     expect timeline.damage == Damage { offset: samples.header_size, problem: :too_long }
   }
 }
+
+fn passes_for_whole(bytes: [u8]) -> Bool {
+  var timeline = Timeline.open(bytes) catch _ { return false }
+  while timeline.next() is not none {}
+  timeline.damage is none
+}
+
+// A record can take 16 of them as its fields, and the header 17.
+test "no file with 81 zeros in a row passes for a whole trace" (seed: u64) {
+  whole = generated.recording(seed).trace()
+  expect passes_for_whole(whole)
+  for start in 0..whole.size {
+    for size in [81, 82] {
+      expect not passes_for_whole(concat([whole[..start], List.filled(size, u8(0)), [0xc1, 0]]))
+    }
+  }
+}
