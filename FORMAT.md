@@ -29,6 +29,8 @@ Each record is a tag byte, a number of ticks since the record before, and then i
 
 Any other tag is damage, and so is a component or a feature that the header doesn't list. There is no checksum.
 
+Two zero bytes are a valid record, but every command except `compare` takes 64 in a row, from where a record should begin, for damage.
+
 ## Overflows
 When a record doesn't fit in the watch's buffer, the writer drops it and all later ones until the buffer is flushed. Then it writes an overflow record, whose time is that of the first record dropped.
 

@@ -10,7 +10,7 @@
 3. Time lost to a buffer overflow is always marked unknown, and so is all of its charge, in any window.
 4. Time never runs backward, and none of the recorded ticks is lost to rounding, however often the watch changes clocks.
 5. Every request that the trace shows was never released is listed, in each window that it began in or was held in. No request is blamed for a release that was lost, or that comes after the window.
-6. The new reader reads every file as the old one does, and a trace that's cut short never passes for a whole one.
+6. The new reader reads every file as the old one does, and a trace that's cut short never passes for a whole one. Nor does one with 64 zero bytes where a record should begin, except in `compare`.
 7. The processor is never costed as on for time that the trace says it slept.
 8. No time goes missing unless the counter in use goes all the way around between two accepted calls to the writer, of whatever kind.
 9. No two features print alike, and no two components do.
@@ -33,6 +33,7 @@
 - Rows of unreleased requests that were held equally long come in the order that their first requests ended. Of those still open at the end or the damage, the oldest comes first.
 - `compare` compares the header, each record in ticks, and where and why reading stops, since the old reader doesn't join the clocks.
 - A record that takes the time to 2^63 microseconds is damage to every command but `compare`.
+- Zeros after the `end` record are reported as extra bytes, however many there are.
 - A stretch names a component's holders in the order of their oldest open requests. A change in that order starts a new stretch, even if the holders are the same.
 - A stretch's charge is the whole watch's, including the components that are resting.
 - With `--min`, a brief stretch can join a feature's line if the feature holds any component that's on in it, even another than the line names.

@@ -72,6 +72,11 @@ Where a window's edge falls between two events, each cause gets, before the edge
 
 ## Limits
 - Exit code 0 means that a trace is well formed, and not that it's unchanged. There's no checksum, and most one-bit changes pass.
+- Where a record should begin, 64 zero bytes in a row are damage to `report`, `periods`, `stretches` and `events`. `compare` reads them as the old reader does, so it can pass a trace that they refuse.
+  - Fewer zeros are read as records that put the processor at level 0. They can still hide time, charge and requests, or invent a leak.
+  - Zeros that begin inside a record or the header are first read as its fields, and the count starts at the next record. So the last event before the damage can be wrong, and it can take 81 zeros to be noticed.
+  - A block of any other byte isn't looked for.
+  - A watch that really sets its processor to level 0 32 times in a row, each with no ticks, writes those same bytes, and its trace is called damaged.
 - Times come from the ticks, and can drift from a wall clock by up to a slow tick for each sleep. The demo's watch gains 1.6 s a day.
 - A request whose slot is reused in lost time only counts as ended in an overflow. It isn't listed as never released.
 - `demo` and `compare` can't start their C code under a very small limit on file size, such as `ulimit -f 1`.
@@ -108,7 +113,7 @@ The `responsible` text and the printed lines are only tested, with or without `-
 
 **Time**
 - Time never runs backward, and is the ticks counted on the two clocks, rounded down to a microsecond just once. The fast clock counts while the processor is on, and the slow one otherwise.
-- Each record that's read becomes one event, in order. The exception is a record that takes the time to 2^63 microseconds (292,000 years), which is damage.
+- Each record that's read becomes one event, in order. The two exceptions are damage: a record that begins a run of 64 zero bytes, and one that takes the time to 2^63 microseconds (292,000 years).
 
 **Output**
 - If the output or the help can't be written, the exit code is 3, unless a closed pipe has ended the program first.
@@ -120,6 +125,7 @@ The `responsible` text and the printed lines are only tested, with or without `-
 
 ## What's only tested
 - That a good trace is accepted, that the values in its header and records are decoded as FORMAT.md says, and that a bad magic, tag or other value is refused, where and why. The new reader is compared with the C reader on generated traces, and on every cut and every one-byte change of a sample.
+- That a run of zeros is looked for at the byte where each record begins, and that no file with 81 zeros in a row passes.
 - That `compare` notices a difference.
 - Each stretch's charge, the order of features with equal charge, the grouping of unreleased requests into rows and their times held, the list of those open where a trace breaks off, the report's last two counts, and all printing.
 - Each period's charge, current, lost time and largest cause, and that they agree with `report` on that period.

@@ -4,7 +4,11 @@ must not panic
 import ./clocks { Clocks, Event }
 import ./framing { is_whole, is_zero_run }
 import ./reader { Reader }
-import ./trace { Damage, Header }
+import ./trace { Damage, Header, Problem }
+
+// Two zeros are a valid record, so a block that was wiped would otherwise pass for events. The
+// Reader can't refuse them, since it has to read as the old one does.
+const zero_run = [u8(0); 64]
 
 pub type Timeline { reader: Reader, clocks: Clocks, pub readonly damage: Damage? = none }
 
@@ -44,7 +48,7 @@ pub fn Timeline.next(edit self) -> Event? {
   claim if old @damage is not none { result is none and @damage == old @damage }
   claim Reader.next.calls.size == if old @damage is none { 1 } else { 0 }
 
-  // Each record becomes the event that the clocks make of it, unless they can't count its time.
+  // Any other record becomes the event that the clocks make of it, if they can count its time.
   claim Clocks.place.calls.size <= 1
   claim before Clocks.place(_, record) { Reader.next returned :record(record) }
   claim every Clocks.place(_, _) returned event { result == event and @damage is none }
@@ -53,17 +57,25 @@ pub fn Timeline.next(edit self) -> Event? {
       :record(record) => if result is some(event) {
         event.change == record.change and @damage is none
       } else {
-        @damage == Damage { offset: record.offset, problem: :too_long }
+        problem: Problem = if is_zero_run(@bytes(), record.offset) { :zero_run } else { :too_long }
+        @damage == Damage { offset: record.offset, problem }
       }
       :damaged(damage) => result is none and @damage == damage
       :finished => result is none and @damage is none
     }
   }
 
-  claim (Clocks.place called) == (Reader.next returned :record(_))
+  claim (Clocks.place called)
+    == any Reader.next(_) returned reading {
+      reading is :record(record) and not is_zero_run(@bytes(), record.offset)
+    }
 
   if @damage is not none { return none }
   match @reader.next() {
+    :record(record) if @reader.bytes[record.offset..].starts_with(zero_run) => {
+      @damage = Damage { offset: record.offset, problem: :zero_run }
+      none
+    }
     :record(record) => @clocks.place(record) catch _ {
       @damage = Damage { offset: record.offset, problem: :too_long }
       none

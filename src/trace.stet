@@ -75,6 +75,7 @@ pub table Problem | message: Str {
   unlisted        | "a record names a component or a feature that the header doesn't"
   extra_bytes     | "there are bytes after the trace's end"
   too_long        | "the trace lasts over 292,000 years"
+  zero_run        | "the trace has a run of zero bytes"
 }
 
 // The offset is where the damaged record begins, or 0 for the header.
