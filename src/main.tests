@@ -553,6 +553,20 @@ test "--min hides no overflow, and names no feature outside its requests" with s
   })
 }
 
+test "the stretch after lost time begins a new line, however brief" with scenarios {
+  stdout = """
+          from (s)       until (s)         picocoulombs  responsible
+       1250.000000     1262.029209          296,311,717  idle (+13 brief)
+       1262.029209     1380.025379        4,924,610,210  unknown (lost to overflow)
+       1380.025379     1380.031379           10,842,000  cpu at 1: steps
+       1380.031379     1400.000000          464,108,073  idle (+19 brief)
+
+    """
+  with_demo(() => {
+    expect run_command("stretches trace --from 1250 --to 1400 --min 1") == CommandResult { stdout }
+  })
+}
+
 test "the count of brief stretches has no commas" with scenarios {
   steps = List.filled_by(2000, place => Step { wait: 1, action: :set_level(1, 1 - place % 2) })
   with_trace(samples.write(steps), () => {
