@@ -87,6 +87,9 @@ fn fold(
         if is_holder_in(line.span.activity, feature) { is_holder_in(added.activity, feature) }
       }))
 
+  // Nothing else is shown as lost time.
+  claim if growing is some(line) and line.span.activity is :lost { line.responsible == text }
+
   if edit growing is some(line) and line.takes_in(stretch, responsible, minimum) {
     line.span.until = stretch.until
     line.span.charge += stretch.charge

@@ -96,7 +96,7 @@ test "each printed line has the model's times, charge, names and count" (seed: u
   }
 }
 
-test "the lines cover the report's time, and add up to its total" (seed: u64) {
+test "the lines add up to the report's time and charge, and to the lost part of each" (seed: u64) {
   recording = generated.recording(seed)
   (bytes, whole) = (recording.trace(), Model.of(recording))
   for window in [Window {}] + generated.windows(bytes, seed) {
@@ -104,11 +104,16 @@ test "the lines cover the report's time, and add up to its total" (seed: u64) {
     while timeline.next() is some(event) { survey.apply(event) }
 
     usage = survey.usage()
-    for minimum in minimums(whole.stretches, seed) {
-      spans = lines_of(bytes, window, minimum).map(line => line.span)
+    for minimum in [0] + minimums(whole.stretches, seed) {
+      lines = lines_of(bytes, window, minimum)
+      spans = lines.map(line => line.span)
       expect spans.map(span => span.from) + [usage.until]
         == [usage.from] + spans.map(span => span.until)
       expect spans.sum(span => span.charge) == usage.ledger.total
+
+      lost = lines.filter(line => line.responsible == model.lost_text).map(line => line.span)
+      expect lost.sum(span => span.until - span.from) == usage.lost_time
+      expect lost.sum(span => span.charge) == usage.ledger.lost
     }
   }
 }
