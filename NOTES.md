@@ -1,12 +1,11 @@
 # Notes
 
 ## Open questions
-- Should `stretches --min` fold every brief stretch, as its ticket says? That would break rules 2 and 3, which the ticket doesn't name, so they're kept. A brief stretch begins a new line if it's lost time and the line before isn't, or if that line names a feature that the stretch doesn't. Rule 2 is taken to cover whom a line calls responsible, though its charge is the whole watch's. If it's only about the charges in `report` and `periods`, the second exception can go.
-- Should a line of lost time take in the brief stretches after it? It does, as the ticket says, since no rule forbids it. But that line can then be far longer than the time that was lost: with `--min 1`, it's nearly all of the demo's day.
+None.
 
 ## Rules that must always hold
 1. The charge of the features, idle use and unknown causes adds up exactly to the total, in whole units.
-2. A feature is never charged outside its own requests, in any window.
+2. A feature is never charged outside its own requests, in any window, or named as responsible for time outside them.
 3. Time lost to a buffer overflow is always marked unknown, and so is all of its charge, in any window.
 4. Time never runs backward, and none of the recorded ticks is lost to rounding, however often the watch changes clocks.
 5. Every request that the trace shows was never released is listed, in each window that it began in or was held in. No request is blamed for a release that was lost, or that comes after the window.
@@ -16,6 +15,7 @@
 9. No two features print alike, and no two components do.
 10. Windows that meet add up exactly, cause by cause, to the window that spans them, and so to the whole trace.
 11. Each line of `periods` agrees with `report` on that period.
+12. With any `--min` and window, the lines of lost time add up exactly to `report`'s lost time and lost charge.
 
 ## Other rules
 - The format stays as the prototype writes it, with no checksum, second mask or extra counter. The ticks, and the header's rates and currents, are taken on trust.

@@ -50,11 +50,12 @@ The whole trace is still read. So earlier levels and requests carry into the win
 
 The first stretch begins a line. A later one joins the line before if it's brief, or has the same `responsible` text. The line gains its time and charge, keeps its own text, and ends with a count of the stretches whose text differed. So its charge can include other features' use. The lines cover the same time as without `--min`, and add up to `report`'s total.
 
-Two kinds of brief stretch begin a new line anyway:
+Three kinds of brief stretch begin a new line anyway:
 - Time lost to an overflow only joins a line of lost time, so it's always marked unknown.
+- Nothing else joins a line of lost time, so those lines add up exactly to `report`'s lost time and lost charge.
 - A stretch doesn't join a line that names a feature that it doesn't name itself, so no feature is responsible for time outside its own requests.
 
-Keep T below the stretches that you want to see. The demo's step count cuts every known stretch to under a second, so `--min 1` folds nearly all of its day into the first overflow's line.
+Keep T below the stretches that you want to see. The demo's step count cuts every known stretch to under a second, so `--min 1` can fold a whole workout into an idle line.
 
 ## How charge is divided
 A component's charge is its level's current, from the trace's header, times the microseconds that it spent there. That's a whole number of picocoulombs. The mAh and shares are rounded for reading, so they may not add up.
@@ -96,9 +97,9 @@ These hold unless a run-time check stops the program. The rules about charge, re
 - The stretches cover the trace's time in the window, with no gap or overlap.
 - A stretch in lost time is marked lost. Any other lists the components that were on, each with just the features that held it throughout.
 - Given its `responsible` text, each stretch joins the line before or begins a new one by the rules for `--min` above. Its charge is added exactly once.
-- A stretch of lost time never joins a line with a different text. Nor does any other stretch, if that line names a feature that held nothing in it.
+- A stretch of lost time never joins a line with a different text. Nor does any other stretch, if that line is of lost time, or names a feature that held nothing in it.
 
-The `responsible` text and the printed lines are only tested, with or without `--min`. The tests check that the lines cover the window, and add up to `report`'s total.
+The `responsible` text and the printed lines are only tested, with or without `--min`. The tests check that the lines cover the window, and add up to `report`'s total, lost time and lost charge.
 
 **Requests**
 - A request is open from its acquire until it's released, its slot is reused, an overflow drops it or the trace ends.

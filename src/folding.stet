@@ -23,16 +23,16 @@ spec fn is_holder_in(activity: Activity, feature: FeatureId) -> Bool {
   any use in uses { use.cause is :held(holders) and holders.has(feature) }
 }
 
-// Whether a line may show its own activity in place of another. Lost time has to stay marked, and
+// Whether a line may show its own activity in place of another. Lost and known time never mix, and
 // no feature may be named for time outside its own requests.
 fn may_hide(shown: Activity, hidden: Activity) -> Bool {
   claim result
-    == (hidden is not :lost and every feature: FeatureId {
+    == (shown is not :lost and hidden is not :lost and every feature: FeatureId {
       if is_holder_in(shown, feature) { is_holder_in(hidden, feature) }
     })
 
   if hidden is :lost { return false }
-  :known(uses) = shown else return true
+  :known(uses) = shown else return false
   uses.all(use => {
     :held(holders) = use.cause else return true
     holders.all(feature => names(hidden, feature))

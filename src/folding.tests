@@ -48,11 +48,12 @@ test folded {
   0, [("idle", 9), ("a", 1), ("idle", 9)]   => "0-9 idle +0, 9-10 a +0, 10-19 idle +0"
 }
 
-test "lost time only joins a line of lost time" {
+test "lost time and known time never share a line" {
   name = each("idle", "nobody", "a")
   expect folded(5, [(name, 9), ("lost", 1), (name, 9)])
     == "0-9 {name} +0, 9-10 lost +0, 10-19 {name} +0"
-  expect folded(5, [("lost", 1), (name, 1), ("lost", 1)]) == "0-3 lost +1"
+  expect folded(5, [("lost", 1), (name, 1), ("lost", 1)])
+    == "0-1 lost +0, 1-2 {name} +0, 2-3 lost +0"
 }
 
 test "a line only takes in time that all of its features held something for" {

@@ -544,7 +544,8 @@ test "--min hides no overflow, and names no feature outside its requests" with s
           from (s)       until (s)         picocoulombs  responsible
           1.000000        4.000000       15,015,000,000  radio at 2: steps (+2 brief)
           4.000000        6.000000       10,010,000,000  radio at 2: sync
-          6.000000        8.000000       10,010,000,000  unknown (lost to overflow) (+1 brief)
+          6.000000        7.000000        5,005,000,000  unknown (lost to overflow)
+          7.000000        8.000000        5,005,000,000  radio at 2: sync
 
     """
   with_trace(leaky_radio(), () => {

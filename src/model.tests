@@ -208,6 +208,7 @@ fn joins(stretch: ModelStretch, first: ModelStretch, minimum: Int) -> Bool {
   stretch.responsible == first.responsible
     or (stretch.until - stretch.from < minimum
       and stretch.responsible != lost_text
+      and first.responsible != lost_text
       and Set.of(stretch.holders).has_all(Set.of(first.holders)))
 }
 
