@@ -568,6 +568,38 @@ test "the stretch after lost time begins a new line, however brief" with scenari
   })
 }
 
+test "a workout that's cut into brief stretches isn't shown as idle" with scenarios {
+  stdout = """
+          from (s)       until (s)         picocoulombs  responsible
+       1800.000000     1800.039116           95,248,508  idle (+1 brief)
+       1800.039116     1805.039209       70,100,122,837  gps at 2: workout; pulse at 3: workout (+5 brief)
+       1805.039209     1812.039339       98,154,569,170  gps at 2: workout; pulse at 3: workout, heart_rate (+7 brief)
+       1812.039339     1813.233339       21,734,382,000  cpu at 2: heart_rate; gps at 2: workout; pulse at 3: workout, heart_rate (+2 brief)
+       1813.233339     1900.000000    1,216,439,857,949  gps at 2: workout; pulse at 3: workout (+86 brief)
+
+    """
+  with_demo(() => {
+    expect run_command("stretches trace --from 1800 --to 1900 --min 1") == CommandResult { stdout }
+  })
+}
+
+test "a line hides just under --min in a row, but not exactly that" with scenarios {
+  records = concat([
+    [0x41, 0, 1, 1, 0x11, 100, 0x21, 20, 0x01, 29],
+    [0x11, 1, 0x21, 20, 0x31, 30, 0x21, 40, 0x01, 100],
+  ])
+  bytes = samples.with_records(radio_watch(10_000, 100), records)
+  stdout = """
+          from (s)       until (s)         picocoulombs  responsible
+          0.000000        1.700000        1,640,220,000  idle (+3 brief)
+          1.700000        3.400000       10,370,200,000  radio at 2: sync (+1 brief)
+
+    """
+  with_trace(bytes, () => {
+    expect run_command("stretches trace --min 0.5") == unfinished(bytes, stdout)
+  })
+}
+
 test "the count of brief stretches has no commas" with scenarios {
   steps = List.filled_by(2000, place => Step { wait: 1, action: :set_level(1, 1 - place % 2) })
   with_trace(samples.write(steps), () => {
