@@ -69,11 +69,14 @@ fn lines_of(bytes: [u8], window: Window, minimum: Time) -> List<Line> {
   lines
 }
 
-// The least and the greatest that fold, one stretch's length, and a microsecond more.
+// The least and the greatest that fold, the length of one stretch and of a few in a row, and a
+// microsecond more than each of those.
 fn minimums(stretches: [ModelStretch], seed: u64) -> List<Int> {
   var rng = random.new(seed)
-  length = rng.choice(stretches).map(stretch => stretch.until - stretch.from) else 0
-  [1, length, length + 1, Int.max_value()]
+  lengths = stretches.map(stretch => stretch.until - stretch.from)
+  one = rng.choice(lengths) else 0
+  few = lengths[rng.between(0, lengths.size)..].first_items(rng.between(2, 5)).sum()
+  [1, one, one + 1, max(few, 1), few + 1, Int.max_value()]
 }
 
 fn expected_line(stretches: [ModelStretch]) -> Text {
@@ -115,6 +118,25 @@ test "the lines add up to the report's time and charge, and to the lost part of 
       lost = lines.filter(line => line.responsible == model.lost_text).map(line => line.span)
       expect lost.sum(span => span.until - span.from) == usage.lost_time
       expect lost.sum(span => span.charge) == usage.ledger.lost
+    }
+  }
+}
+
+test "no line hides --min or more in a row" (seed: u64) {
+  recording = generated.recording(seed)
+  bytes = recording.trace()
+  for window in [Window {}] + generated.windows(bytes, seed) {
+    stretches = Model.of(recording, window).stretches
+    for minimum in minimums(stretches, seed) {
+      for line in lines_of(bytes, window, minimum) {
+        var hidden = 0
+        for stretch in stretches {
+          if not (line.span.from <= stretch.from < line.span.until) { continue }
+          is_shown = stretch.responsible == line.responsible
+          hidden = if is_shown { 0 } else { hidden + stretch.until - stretch.from }
+          expect hidden < minimum
+        }
+      }
     }
   }
 }
