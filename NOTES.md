@@ -16,6 +16,7 @@ None.
 10. Windows that meet add up exactly, cause by cause, to the window that spans them, and so to the whole trace.
 11. Each line of `periods` agrees with `report` on that period.
 12. With any `--min` and window, the lines of lost time add up exactly to `report`'s lost time and lost charge.
+13. No line of `stretches --min T`, for T above 0, hides T or more in a row of other activity, which is any with another `responsible` text.
 
 ## Other rules
 - The format stays as the prototype writes it, with no checksum, second mask or extra counter. The ticks, and the header's rates and currents, are taken on trust.

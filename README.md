@@ -48,14 +48,18 @@ The whole trace is still read. So earlier levels and requests carry into the win
           0.000000        0.006000           10,842,000  cpu at 1: steps
           0.006000        4.000000           84,214,000  idle (+3 brief)
 
-The first stretch begins a line. A later one joins the line before if it's brief, or has the same `responsible` text. The line gains its time and charge, keeps its own text, and ends with a count of the stretches whose text differed. So its charge can include other features' use. The lines cover the same time as without `--min`, and add up to `report`'s total.
+The first stretch begins a line. A later one joins the line before if it has the same `responsible` text. A brief one with other text joins if it ends less than T after the line's latest stretch with the line's own text, so a line never hides T or more in a row. The line gains its time and charge, keeps its own text, and ends with a count of the stretches whose text differed. So its charge can include other features' use. The lines cover the same time as without `--min`, and add up to `report`'s total.
 
 Three kinds of brief stretch begin a new line anyway:
 - Time lost to an overflow only joins a line of lost time, so it's always marked unknown.
 - Nothing else joins a line of lost time, so those lines add up exactly to `report`'s lost time and lost charge.
 - A stretch doesn't join a line that names a feature that it doesn't name itself, so no feature is responsible for time outside its own requests.
 
-Keep T below the stretches that you want to see. The demo's step count cuts every known stretch to under a second, so `--min 1` can fold a whole workout into an idle line.
+A line can still hide a lot, so keep T below the stretches that you want to see, and ask `report` about a line's window if its charge looks high:
+- There's no limit on the total. Any number of runs shorter than T can be hidden, as long as the line's own text comes between them, even for a microsecond. So a GPS that's on for 0.9 s of every second can be one `idle` line under `--min 1`.
+- Charge isn't looked at, so one hidden stretch can have most of a line's.
+- A component that the line names may be off, or at another level, in the time that's hidden.
+- Names with commas can give different holders the same text. Their stretches join however long they are, and aren't counted.
 
 ## How charge is divided
 A component's charge is its level's current, from the trace's header, times the microseconds that it spent there. That's a whole number of picocoulombs. The mAh and shares are rounded for reading, so they may not add up.
@@ -98,6 +102,7 @@ These hold unless a run-time check stops the program. The rules about charge, re
 - A stretch in lost time is marked lost. Any other lists the components that were on, each with just the features that held it throughout.
 - Given its `responsible` text, each stretch joins the line before or begins a new one by the rules for `--min` above. Its charge is added exactly once.
 - A stretch of lost time never joins a line with a different text. Nor does any other stretch, if that line is of lost time, or names a feature that held nothing in it.
+- With a T above 0, a line always ends less than T after its latest stretch with its own text.
 
 The `responsible` text and the printed lines are only tested, with or without `--min`. The tests check that the lines cover the window, and add up to `report`'s total, lost time and lost charge.
 

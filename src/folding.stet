@@ -11,6 +11,7 @@ import ./window { Window }
 pub data Line {
   span: Stretch,
   responsible: Text,
+  shown_until: Time,     // The end of the latest stretch that has this text.
   brief_count: Int = 0,  // How many of the stretches have another text.
 }
 
@@ -42,7 +43,9 @@ fn may_hide(shown: Activity, hidden: Activity) -> Bool {
 fn Line.takes_in(self, stretch: Stretch, responsible: Str, minimum: Time) -> Bool {
   // Odd names can give two neighbors the same text, and a minimum of 0 leaves even those apart.
   if minimum == 0 { return false }
-  is_brief = stretch.until - stretch.from < minimum
+
+  // It has to be brief together with all that the line has hidden just before it.
+  is_brief = stretch.until - @shown_until < minimum
   responsible == @responsible or (is_brief and may_hide(@span.activity, stretch.activity))
 }
 
@@ -60,11 +63,12 @@ fn fold(
   spec added = old stretch
   spec text = old responsible
 
-  // A stretch joins just if it has the line's text, or is brief and may be hidden.
+  // A stretch joins just if it has the line's text, or ends soon enough and may be hidden.
   spec joins = old growing is some(line)
     and minimum > 0
     and (text == line.responsible
-      or (added.until - added.from < minimum and may_hide(line.span.activity, added.activity)))
+      or (added.until - line.shown_until < minimum
+        and may_hide(line.span.activity, added.activity)))
   claim if joins and old growing is some(before) {
     result is none
       and growing is some(line)
@@ -72,9 +76,13 @@ fn fold(
       and line.span.until == added.until
       and line.span.activity == before.span.activity
       and line.responsible == before.responsible
+      and line.shown_until
+        == if text == line.responsible { added.until } else { before.shown_until }
       and line.brief_count == before.brief_count + if text == line.responsible { 0 } else { 1 }
   } else {
-    result == old growing and growing == Line { span: added, responsible: text, brief_count: 0 }
+    result == old growing
+      and growing
+        == Line { span: added, responsible: text, shown_until: added.until, brief_count: 0 }
   }
 
   // No charge is lost or counted twice.
@@ -90,14 +98,22 @@ fn fold(
   // Nothing else is shown as lost time.
   claim if growing is some(line) and line.span.activity is :lost { line.responsible == text }
 
+  // A line never goes on for the minimum without its own text.
+  claim if minimum > 0 and growing is some(line) { line.span.until - line.shown_until < minimum }
+
   if edit growing is some(line) and line.takes_in(stretch, responsible, minimum) {
     line.span.until = stretch.until
     line.span.charge += stretch.charge
-    if responsible != line.responsible { line.brief_count += 1 }
+    if responsible == line.responsible {
+      line.shown_until = stretch.until
+    } else {
+      line.brief_count += 1
+    }
+
     return none
   }
 
-  replace(edit growing, Line { span: stretch, responsible })
+  replace(edit growing, Line { shown_until: stretch.until, span: stretch, responsible })
 }
 
 pub fn each_line<E>(

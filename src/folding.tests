@@ -45,6 +45,9 @@ test folded {
   5, [("idle", 1), ("a", 1), ("idle", 1), ("b", 1)] => "0-4 idle +2"
   5, [("idle", 9), ("a", 1), ("b", 1), ("a", 9)] => "0-11 idle +2, 11-20 a +0"
   5, [("nobody", 9), ("idle", 1), ("a", 1)] => "0-11 nobody +2"
+  5, [("idle", 9), ("a", 2), ("b", 2)]      => "0-13 idle +2"
+  5, [("idle", 9), ("a", 2), ("b", 3)]      => "0-11 idle +1, 11-14 b +0"
+  5, [("idle", 9), ("a", 4), ("idle", 1), ("a", 4)] => "0-18 idle +2"
   0, [("idle", 9), ("a", 1), ("idle", 9)]   => "0-9 idle +0, 9-10 a +0, 10-19 idle +0"
 }
 

@@ -197,16 +197,19 @@ fn Model.charge(edit self) {
 pub fn Model.lines(self, minimum: Int) -> List<List<ModelStretch>> {
   var lines = List<List<ModelStretch>>()
   for stretch in @stretches {
-    if not (lines.last() is some(line) and joins(stretch, line[0], minimum)) { lines.push([]) }
+    if not (lines.last() is some(line) and joins(stretch, line, minimum)) { lines.push([]) }
     lines[lines.size - 1].push(stretch)
   }
 
   lines
 }
 
-fn joins(stretch: ModelStretch, first: ModelStretch, minimum: Int) -> Bool {
+fn joins(stretch: ModelStretch, line: [ModelStretch], minimum: Int) -> Bool {
+  first = line[0]
+  own = line.filter(earlier => earlier.responsible == first.responsible)
   stretch.responsible == first.responsible
     or (stretch.until - stretch.from < minimum
+      and stretch.until - own[own.size - 1].until < minimum
       and stretch.responsible != lost_text
       and first.responsible != lost_text
       and Set.of(stretch.holders).has_all(Set.of(first.holders)))
