@@ -214,7 +214,7 @@ test "events lists each record at its joined time" with scenarios {
           0.500000  cpu goes to level 1
           0.500001  sync requests radio in slot 63
           0.500003  tick
-          0.500006  overflow: 3 records lost, until 0.750106
+          0.500006  overflow: 3 records lost, until 0.750106; cpu is now at level 0; radio is now at level 3
           0.750106  music requests cpu in slot 1
           0.875106  slot 63 is released
           0.875106  end
@@ -246,7 +246,7 @@ fn one_overflow() -> List<u8> {
 }
 
 test "events lists those in a window, and an overflow that reaches into it" with scenarios {
-  overflow = "      1.015000  overflow: 7 records lost, until 2.025000\n"
+  overflow = "      1.015000  overflow: 7 records lost, until 2.025000; cpu is now at level 0; slot 0 ended\n"
   level = "      2.525000  radio goes to level 2\n"
   (edges, stdout) = each(
     ("--from 1.5 --to 3.025", "{overflow}{level}"),
@@ -280,6 +280,42 @@ fn with_demo(scene: fn()) {
   scenarios.run(main, autostart: false, () => {
     expect run_command("demo trace --hours 3") == CommandResult {}
     scene()
+  })
+}
+
+test "events shows that an overflow ended a request, which isn't a leak" with scenarios {
+  stdout = """
+       1262.023209  steps requests cpu in slot 0
+       1262.023209  cpu goes to level 1
+       1262.029209  overflow: 480 records lost, until 1380.025379; slot 0 ended
+       1380.025379  steps requests cpu in slot 0
+       1380.031379  slot 0 is released
+       1380.031379  cpu goes to level 0
+
+    """
+  with_demo(() => {
+    expect run_command("events trace --from 1262 --to 1381") == CommandResult { stdout }
+  })
+}
+
+test "an overflow's line has what it changed, even from before the window" with scenarios {
+  var header = radio_watch(10_000, 100)
+  header.components.push(Component { name: "gps", microamps: [3, 5200, 9000, 20_000] })
+  records = concat([
+    [0x45, 0, 1, 1, 0x42, 0, 0, 0, 0x43, 0, 1, 1, 0x11, 0],
+    [0xc2, 0x96, 1, 0, 100, 7, 0x20, 0, 0, 0, 0x48, 0, 0, 0, 0, 0, 0, 0],  // It keeps 3 and 6.
+    [0xc2, 0x96, 1, 0, 50, 1, 0x20, 0, 0, 0, 0x08, 0, 0, 0, 0, 0, 0, 0],   // Slot 6 was never open.
+    [0x02, 100],
+  ])
+  bytes = samples.with_records(header, records)
+  stdout = """
+          1.500000  overflow: 7 records lost, until 2.500000; radio is now at level 0; gps is now at level 2; slot 2 ended; slot 5 ended
+          4.000000  overflow: 1 record lost, until 4.500000
+          5.500000  gps goes to level 0
+
+    """
+  with_trace(bytes, () => {
+    expect run_command("events trace --from 2") == unfinished(bytes, stdout)
   })
 }
 
