@@ -5,8 +5,11 @@ import server/scenarios {
   CommandResult, read_file, read_file_bytes, run_command, start_command, write_file,
 }
 import ./generated
+import ./meter { Meter }
+import ./model { Model }
 import ./old_reader { Decoder, OldReader }
 import ./samples { Recording, Step }
+import ./timeline { Timeline }
 import ./trace { Component, Header }
 
 // Runs a test's commands on a machine that has these bytes in the file "trace".
@@ -316,6 +319,60 @@ test "an overflow's line has what it changed, even from before the window" with 
     """
   with_trace(bytes, () => {
     expect run_command("events trace --from 2") == unfinished(bytes, stdout)
+  })
+}
+
+// What a person knows of the watch from reading the lines of `events`.
+data Told { levels: Map<Text, Text> = Map(), open_slots: Set<Text> = Set() }
+
+// Makes a name and its number one word.
+fn joined(text: Str) -> Text { text.replace(" (", "(") }
+
+fn Told.follow(edit self, line: Str) {
+  for phrase in joined(line.trim().cut(' ').1 else "").split_text("; ") {
+    match phrase.words().list() {
+      [name, "goes", "to", "level", level] => @levels[name] = level
+      [name, "is", "now", "at", "level", level] => {
+        expect (@levels.get(name) else "0") != level
+        @levels[name] = level
+      }
+      [_, "requests", _, "in", "slot", slot] => @open_slots.add(slot)
+      ["slot", slot, "is", "released"] => _ = @open_slots.swap_remove(slot)
+      ["slot", slot, "ended"] => { expect @open_slots.swap_remove(slot) }
+      ["end"] => @open_slots = Set()
+      ["tick"] | ["overflow:", _, _, "lost,", "until", _] => {}
+      else => panic("a line can't be understood")
+    }
+  }
+}
+
+test "events tells of every change to a level or a slot, and no other" (seed: u64) with scenarios {
+  recording = generated.recording(seed)
+  (bytes, components) = (recording.trace(), Model.of(recording).header.components)
+  with_trace(bytes, () => {
+    var timeline = Timeline.open(bytes), meter = Meter(timeline.header()), told = Told {}
+    for line in run_command("events trace").stdout.lines() {
+      told.follow(line)
+      meter.apply(timeline.next() else panic("a line has no event"))
+      expect told.open_slots == Set.of(meter.requests.open.map(request => "{request.slot}"))
+      for id, load in meter.loads {
+        expect (told.levels.get(joined(components[id].name)) else "0") == "{load.level}"
+      }
+    }
+
+    expect timeline.next() is none
+  })
+}
+
+test "an event's line is the same in any window" (seed: u64) with scenarios {
+  bytes = generated.recording(seed).trace()
+  with_trace(bytes, () => {
+    whole = run_command("events trace").stdout
+    for window in generated.windows(bytes, seed) {
+      edges = "--from {model.seconds(window.from)} --to {model.seconds(window.end())}"
+      part = run_command("events trace {edges}")
+      expect part.exit_code == 0 and whole.contains(part.stdout)
+    }
   })
 }
 
