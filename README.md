@@ -21,6 +21,10 @@ The report begins:
 
 Features that have exactly the same name are printed with their numbers in the header, counting from 0, as in `alarm (0)` and `alarm (2)`. So are components.
 
+In `events`, an overflow's line goes on with each component whose level differs from before it, in the header's order, and then each slot whose open request it ended, lowest first. The line is the same in any window.
+
+    overflow: 7 records lost, until 2.500000; radio is now at level 0; gps is now at level 2; slot 2 ended; slot 5 ended
+
 The exit code is 1 if the trace is damaged, in which case the part before the damage is still shown. It's 2 for a bad argument or file, 3 if output or help was lost, and 4 if the readers differ. A closed pipe, as after `| head`, ends it quietly with 141. `demo` never replaces a file.
 
 ## Finding when the battery drained
@@ -123,6 +127,7 @@ The `responsible` text and the printed lines are only tested, with or without `-
 
 **Output**
 - If the output or the help can't be written, the exit code is 3, unless a closed pipe has ended the program first.
+- Given the levels and open slots before an overflow, just the components that it changed and the slots that it ended are found, once each and in order. Following those levels and slots through the trace for `events` is only tested.
 - No two features are given the same name to print, and no two components are. Each keeps its name from the header, and its number is added only when another of its kind shares that name.
 
 **Damage**

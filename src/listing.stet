@@ -1,26 +1,40 @@
 // The lines of the commands that list a trace from start to end.
-import ./clocks { Event }
+import ./clocks { Event, Time }
 import ./folding { Line }
 import ./labels { Labels }
 import ./ledger { Cause }
 import ./meter { Usage }
 import ./report
 import ./stretches { Activity }
+import ./trace { Overflow }
 import ./units { average_microamps, picocoulombs, seconds }
+import ./watch_state { WatchState }
 
 // The seconds of a month fit in this many columns.
 const time_width = 14
 const charge_width = 19
 const current_width = 14
 
-pub fn event_line(labels: Labels, event: Event) -> Text {
+fn overflow_text(labels: Labels, before: WatchState, overflow: Overflow, until: Time) -> Text {
+  dropped = overflow.dropped.with_noun("record", "records")
+  var text = "overflow: {dropped} lost, until {seconds(until)}"
+  for component in before.components_changed_by(overflow) {
+    text.add("; {labels.components[component]} is now at level {overflow.level_of(component)}")
+  }
+
+  for slot in before.slots_ended_by(overflow) { text.add("; slot {slot} ended") }
+
+  text
+}
+
+pub fn event_line(labels: Labels, before: WatchState, event: Event) -> Text {
   what = match event.change {
     :level(component, level) => "{labels.components[component]} goes to level {level}"
     :acquire(slot, feature, component) =>
       "{labels.features[feature]} requests {labels.components[component]} in slot {slot}"
     :release(slot) => "slot {slot} is released"
     :tick => "tick"
-    :overflow(overflow) => "overflow: {overflow.dropped.with_noun("record", "records")} lost, until {seconds(event.until)}"
+    :overflow(overflow) => overflow_text(labels, before, overflow, event.until)
     :end => "end"
   }
 

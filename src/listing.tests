@@ -24,7 +24,7 @@ test "each event's line says what the firmware logged" (seed: u64) {
   labels = Labels(timeline.header())
   for what in expected + ["end"] {
     event = timeline.next() else panic("an event is missing")
-    line = event_line(labels, event)
+    line = event_line(labels, WatchState(), event)  // Only an overflow needs the state.
     expect model.unpadded(line) == "{model.seconds(event.at)} {what}"
   }
 }

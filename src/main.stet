@@ -17,6 +17,7 @@ import ./timeline { Timeline }
 import ./trace { Damage }
 import ./typed_time { TypedTime }
 import ./units { seconds }
+import ./watch_state { WatchState }
 import ./window { Window }
 
 // Reads a smartwatch's power trace.
@@ -148,8 +149,10 @@ fn print_stretches(edit timeline: Timeline, edges: Edges, minimum: Time) {
 fn print_events(edit timeline: Timeline, edges: Edges) {
   (labels, window) = (Labels(timeline.header()), edges.window())
   with_output(add => {
+    var state = WatchState()
     while timeline.next() is some(event) {
-      if window.meets(event.at, event.until) { add(listing.event_line(labels, event)) }
+      if window.meets(event.at, event.until) { add(listing.event_line(labels, state, event)) }
+      state.apply(event.change)
     }
   })
 }

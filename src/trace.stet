@@ -2,12 +2,13 @@
 
 pub const max_components = 16
 pub const max_features = 64
+pub const max_slots = 64
 pub const processor = 0  // The component whose level decides which clock is in use.
 pub const resting = 0    // The level of a component that isn't on.
 
 pub type ComponentId = Int where 0 <= it < max_components
 pub type FeatureId = Int where 0 <= it < max_features
-pub type Slot = Int where 0 <= it < 64
+pub type Slot = Int where 0 <= it < max_slots
 pub type Level = Int where 0 <= it < 4
 pub type Rate = u32 where it > 0
 pub type Number = Int where it >= 0
