@@ -812,6 +812,26 @@ test "events tells namesakes apart by their numbers" with scenarios {
   })
 }
 
+test "a feature named idle or total is printed with its number" with scenarios {
+  header = Header { ..radio_watch(10_000, 100), features: ["total", "idle", "Idle"] }
+  records = concat([
+    [0x40, 0, 1, 1, 0x21, 0, 0x01, 100],
+    [0x40, 100, 0, 1, 0x11, 0, 0x40, 100, 2, 1, 0x01, 100],
+  ])
+  bytes = samples.with_records(header, records)
+  stdout = """
+          from (s)       until (s)         picocoulombs    microamperes        lost (s)  largest cause
+          0.000000        1.000000        5,206,000,000        5206.000        0.000000  idle (1)
+          1.000000        2.000000            8,000,000           8.000        0.000000  idle
+          2.000000        3.000000          306,000,000         306.000        0.000000  total (0)
+          3.000000        4.000000          306,000,000         306.000        0.000000  Idle
+
+    """
+  with_trace(bytes, () => {
+    expect run_command("periods trace --every 1") == unfinished(bytes, stdout)
+  })
+}
+
 test "both readers accept namesakes" with scenarios {
   with_trace(concat([namesakes(), [0xc1, 0]]), () => {
     expect run_command("compare trace")
