@@ -18,11 +18,15 @@ fn amount(edit rng: Rng, least: Int) -> u32 {
   u32(count(edit rng, least, (1 << bits) - 1))
 }
 
-// Some names are those of earlier components or features, exactly or in capitals. Their
-// alphabetical order isn't the header's.
+// Some names are the report's own words, or those of earlier components or features, exactly or in
+// capitals. Their alphabetical order isn't the header's.
 fn name(edit rng: Rng, earlier: [Text]) -> Text {
   if rng.chance(0.25) and rng.choice(earlier) is some(taken) {
     return if rng.chance(0.25) { taken.upper_ascii() } else { taken }
+  }
+
+  if rng.chance(0.05) {
+    return if rng.chance(0.5) { "idle" } else { "total" }
   }
 
   letter = Char(u8(rng.between('a', 'z')))

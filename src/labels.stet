@@ -5,6 +5,9 @@ pub type Labels { pub readonly features: List<Text>, pub readonly components: Li
   // No two features print alike, and no two components do.
   claim @features.all_distinct(label => label) and @components.all_distinct(label => label)
 
+  // No feature prints like idle use or like the total.
+  claim every label in @features { label != "idle" and label != "total" }
+
 // Whether each label is its name, with its number just if another has that name too.
 spec fn are_labels_of(labels: [Text], names: [Text]) -> Bool {
   labels.size == names.size and every id, name in names {

@@ -49,6 +49,7 @@ pub data Model {
 fn with_printed_names(header: Header) -> Header {
   var printed = header
   for id, name in header.features {
+    if name == "idle" or name == "total" { printed.features[id] = "{name} ({id})" }
     for other_id, other in header.features {
       if other_id != id and other == name { printed.features[id] = "{name} ({id})" }
     }

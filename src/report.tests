@@ -3,6 +3,7 @@ import ./model { Model }
 import ./requests { Leak }
 import ./samples { Recording, Step }
 import ./timeline { Timeline }
+import ./trace { Header }
 
 // The lines of the report's paragraphs: its length, the charge, the leaks, any requests that are
 // open where it breaks off, and the counts.
@@ -59,6 +60,17 @@ fn expect_charges(recording: Recording, window: Window) {
 test "each charge is printed beside its own name, at its own rank" (seed: u64) {
   recording = generated.recording(seed)
   for_each_window(recording, seed, window => expect_charges(recording, window))
+}
+
+test "no word of the report can name a feature so that two rows print alike" {
+  words = paragraphs(samples.write([]), Window {})[1].join(" ")
+  for word in words.words() {
+    header = Header { ..samples.header(), features: [word] }
+    rows = paragraphs(samples.with_records(header, [0xc1, 0]), Window {})[1]
+
+    // Every charge is 0, so without its rank a row only differs by its name.
+    expect Set.of(rows.map(row => row.replace("1 ", ""))).size == rows.size
+  }
 }
 
 // The paragraph has to count these requests and no others, and list them, longest held first.
