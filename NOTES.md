@@ -12,7 +12,7 @@ None.
 6. The new reader reads every file as the old one does, and a trace that's cut short never passes for a whole one. Nor does one with 64 zero bytes where a record should begin, except in `compare`.
 7. The processor is never costed as on for time that the trace says it slept.
 8. No time goes missing unless the counter in use goes all the way around between two accepted calls to the writer, of whatever kind.
-9. No two features print alike, and no two components do.
+9. No feature prints like another feature, like idle use or like the total. No two components print alike.
 10. Windows that meet add up exactly, cause by cause, to the window that spans them, and so to the whole trace.
 11. Each line of `periods` agrees with `report` on that period.
 12. With any `--min` and window, the lines of lost time add up exactly to `report`'s lost time and lost charge.
@@ -28,7 +28,7 @@ None.
 - A request that began during an overflow counts from the overflow's end.
 - Outside an overflow, a flush writes no record, and its ticks go into the next one. It only logs a tick if they might outgrow the format's 63 bits.
 - Picocoulombs that don't divide evenly go one each to the features with the oldest open requests.
-- Both readers accept names that are shared. A feature isn't numbered for being named like a component, or `idle` or `total`.
+- Both readers accept names that are shared. A feature isn't numbered for being named like a component, nor a component for being named `idle` or `total`.
 - Features with equal charge are ranked in the header's order.
 - Unreleased requests share a row of the report if they have the same feature, component, slot and ending. The row has their count, the first one's real start and their total time in the window. A request that the window doesn't list has no part in the row, not even as its first.
 - Rows of unreleased requests that were held equally long come in the order that their first requests ended. Of those still open at the end or the damage, the oldest comes first.

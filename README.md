@@ -19,7 +19,7 @@ The report begins:
        1  weather                      37,837,058,463,500  10.510   48.0%
        2  workout                      12,504,230,127,500   3.473   15.9%
 
-Features that have exactly the same name are printed with their numbers in the header, counting from 0, as in `alarm (0)` and `alarm (2)`. So are components.
+Features that have exactly the same name are printed with their numbers in the header, counting from 0, as in `alarm (0)` and `alarm (2)`. So are components. A feature named exactly `idle` or `total` always has its number, once, as in `idle (1)`.
 
 In `events`, an overflow's line goes on with each component whose level differs from before it, in the header's order, and then each slot whose open request it ended, lowest first. The line is the same in any window.
 
@@ -128,7 +128,7 @@ The `responsible` text and the printed lines are only tested, with or without `-
 **Output**
 - If the output or the help can't be written, the exit code is 3, unless a closed pipe has ended the program first.
 - Given the levels and open slots before an overflow, just the components that it changed and the slots that it ended are found, once each and in order. Following those levels and slots through the trace for `events` is only tested.
-- No two features are given the same name to print, and no two components are. Each keeps its name from the header, and its number is added only when another of its kind shares that name.
+- No two features are given the same name to print, and no two components are. No feature is given `idle` or `total`. Each keeps its name from the header, and its number is added only when another of its kind shares that name, or it's a feature with one of those two.
 
 **Damage**
 - `report`, `periods`, `stretches`, `events` and `compare` only succeed if the file is a header and complete records, the last of them `end`, and all of it was read. No such file can be cut short, at any byte, and still be one. Refusing a complete file for a bad value is only tested.
