@@ -59,6 +59,8 @@ expect_text out 'radio at 1: weather'
 expect_exit 0 "$PROGRAM" report month.wpt
 expect_text out '1  weather'
 expect_text out 'Requests never released: 1'
+lost_time=$(awk 'NR == 1 { print $7 }' out | tr -d .)
+lost_charge=$(awk '/unknown: lost/ { print $5 }' out | tr -d ,)
 
 # The picocoulombs of the nine printed rows add up to the printed total.
 sum=0
@@ -83,6 +85,12 @@ test "$(sum_of_charges)" -eq "$sum"
 awk 'NR > 2 && $1 != until { exit 1 } { until = $2 }' out
 test "$(grep -c 'lost to overflow' out)" -eq 744
 
+# Even if every known stretch is brief, the lines of lost time have just what the report lost.
+expect_exit 0 "$PROGRAM" stretches month.wpt --min 1
+lost=$(grep 'lost to overflow' out | tr -d ., |
+  awk '{ time += $2 - $1; charge += $3 } END { printf "%.0f %.0f", time, charge }')
+test "$lost" = "$lost_time $lost_charge"
+
 # Periods are printed as they're found, however many there are.
 "$PROGRAM" periods month.wpt --every 0.000001 | head -n 3 > out
 expect_text out '0.000001        0.000002'
@@ -102,6 +110,12 @@ head -c 100000 month.wpt > cut.wpt
 expect_exit 1 "$PROGRAM" report cut.wpt
 expect_text out 'The trace is damaged'
 expect_text err 'the trace is cut short'
+
+cp month.wpt wiped.wpt
+dd if=/dev/zero of=wiped.wpt bs=4096 seek=8000 count=1 conv=notrunc 2> /dev/null
+expect_exit 1 "$PROGRAM" report wiped.wpt
+expect_text out 'The trace is damaged'
+expect_text err 'the trace has a run of zero bytes'
 
 if [ -c /dev/full ]; then
   for arguments in 'report cut.wpt' 'periods cut.wpt' --help 'report --help' 'demo -h' 'help events'; do
