@@ -1,7 +1,7 @@
 # Notes
 
 ## Open questions
-None.
+- Is a stretch "other activity" in rule 13 if its holders differ but its text is the same? It's taken not to be, since the rules for `--min` go by the text. It only comes up with odd names, such as ones that end with a comma.
 
 ## Rules that must always hold
 1. The charge of the features, idle use and unknown causes adds up exactly to the total, in whole units.

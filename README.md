@@ -21,7 +21,7 @@ The report begins:
 
 Features that have exactly the same name are printed with their numbers in the header, counting from 0, as in `alarm (0)` and `alarm (2)`. So are components. A feature named exactly `idle` or `total` always has its number, once, as in `idle (1)`.
 
-In `events`, an overflow's line goes on with each component whose level differs from before it, in the header's order, and then each slot whose open request it ended, lowest first. The line is the same in any window.
+In `events`, an overflow's line goes on with each component whose level differs from before it, in the header's order, and then each slot whose open request it ended, lowest first. The line is the same in any window. A level that changed and changed back in lost time isn't shown, and nor is a request that both began and ended there.
 
     overflow: 7 records lost, until 2.500000; radio is now at level 0; gps is now at level 2; slot 2 ended; slot 5 ended
 
@@ -56,7 +56,7 @@ The first stretch begins a line. A later one joins the line before if it has the
 
 Three kinds of brief stretch begin a new line anyway:
 - Time lost to an overflow only joins a line of lost time, so it's always marked unknown.
-- Nothing else joins a line of lost time, so those lines add up exactly to `report`'s lost time and lost charge.
+- Nothing else joins a line of lost time, so those lines add up exactly to `report`'s lost time and lost charge for the window.
 - A stretch doesn't join a line that names a feature that it doesn't name itself, so no feature is responsible for time outside its own requests.
 
 A line can still hide a lot, so keep T below the stretches that you want to see, and ask `report` about a line's window if its charge looks high:
@@ -108,7 +108,7 @@ These hold unless a run-time check stops the program. The rules about charge, re
 - A stretch of lost time never joins a line with a different text. Nor does any other stretch, if that line is of lost time, or names a feature that held nothing in it.
 - With a T above 0, a line always ends less than T after its latest stretch with its own text.
 
-The `responsible` text and the printed lines are only tested, with or without `--min`. The tests check that the lines cover the window, and add up to `report`'s total, lost time and lost charge.
+The `responsible` text and the printed lines are only tested, with or without `--min`. The tests check that the lines cover the window, and add up to `report`'s total, lost time and lost charge. They also measure what each line hides in a row.
 
 **Requests**
 - A request is open from its acquire until it's released, its slot is reused, an overflow drops it or the trace ends.

@@ -48,7 +48,8 @@ pub fn Timeline.next(edit self) -> Event? {
   claim if old @damage is not none { result is none and @damage == old @damage }
   claim Reader.next.calls.size == if old @damage is none { 1 } else { 0 }
 
-  // Any other record becomes the event that the clocks make of it, if they can count its time.
+  // Each record becomes the event that the clocks make of it, unless it begins a run of zeros or
+  // they can't count its time.
   claim Clocks.place.calls.size <= 1
   claim before Clocks.place(_, record) { Reader.next returned :record(record) }
   claim every Clocks.place(_, _) returned event { result == event and @damage is none }
