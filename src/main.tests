@@ -5,12 +5,13 @@ import server/scenarios {
   CommandResult, read_file, read_file_bytes, run_command, start_command, write_file,
 }
 import ./generated
+import ./handwritten { Loss }
 import ./meter { Meter }
 import ./model { Model }
 import ./old_reader { Decoder, OldReader }
 import ./samples { Recording, Step }
 import ./timeline { Timeline }
-import ./trace { Component, Header }
+import ./trace { Component, Header, Level }
 
 // Runs a test's commands on a machine that has these bytes in the file "trace".
 fn with_trace(bytes: [u8], scene: fn()) {
@@ -24,14 +25,15 @@ const second: u32 = 32_768
 
 // The processor sleeps throughout, at 5 microamperes, and the radio draws 5000 while it's on.
 fn leaky_radio() -> List<u8> {
+  (radio, steps, sync) = (1, 1, 2)
   samples.write(
     [
-      Step { wait: 0, action: :set_level(1, 2) },
-      Step { wait: second, action: :acquire(4, 1, 1) },
-      Step { wait: second, action: :acquire(7, 2, 1) },
-      Step { wait: second, action: :acquire(4, 1, 1) },
-      Step { wait: second, action: :release(4) },
-      Step { wait: 0, action: :release(4) },
+      Step { wait: 0, action: :set_level(radio, 2) },
+      Step { wait: second, action: :acquire(slot: 4, steps, radio) },
+      Step { wait: second, action: :acquire(slot: 7, sync, radio) },
+      Step { wait: second, action: :acquire(slot: 4, steps, radio) },
+      Step { wait: second, action: :release(slot: 4) },
+      Step { wait: 0, action: :release(slot: 4) },
       Step { wait: 2 * second, action: :tick },  // This doesn't fit.
       Step { wait: second, action: :flush },
       Step { wait: second, action: :tick },
@@ -131,7 +133,7 @@ test "stretches says who is responsible for each" with scenarios {
 
 fn cpu() -> Component { Component { name: "cpu", microamps: [6, 1800, 4200, 7500] } }
 
-fn radio_watch(fast_hz: u32, slow_hz: u32) -> Header {
+fn radio_watch(fast_hz: u32 = 10_000, slow_hz: u32 = 100) -> Header {
   radio = Component { name: "radio", microamps: [2, 300, 5200, 9000] }
   Header { fast_hz, slow_hz, components: [cpu(), radio], features: ["steps", "sync"] }
 }
@@ -143,13 +145,24 @@ fn unfinished(bytes: [u8], stdout: Str) -> CommandResult {
 }
 
 test "in lost time, the processor is costed as on just while it ran" with scenarios {
-  records = concat([
-    [0x20, 100, 0x40, 0, 0, 0, 0x11, 0, 0x41, 0, 1, 1],
-    [0xc2, 0x96, 1, 100, 100, 7, 4, 0, 0, 0, 2, 0, 0, 0, 0, 0, 0, 0],  // It was last at level 2.
-    [0xc2, 0x96, 1, 50, 50, 3, 0, 0, 0, 0, 0, 0, 0, 0, 0, 0, 0, 0],    // It was last at level 0.
-    [0x10, 100],
+  from_level_2 = Loss {
+    running: 10ms,
+    asleep: 1s,
+    dropped: 7,
+    on_after: [("radio", 1)],
+    kept_slots: [1],
+  }
+
+  from_level_0 = Loss { running: 5ms, asleep: 500ms, dropped: 3 }
+  bytes = handwritten.trace(radio_watch(), [
+    (1s, :level("cpu", 2)),
+    (1s, :acquire(slot: 0, "steps", "cpu")),
+    (1s, :level("radio", 1)),
+    (1s, :acquire(slot: 1, "sync", "radio")),
+    (1.015s, :overflow(from_level_2)),
+    (3.525s, :overflow(from_level_0)),
+    (5.03s, :level("cpu", 1)),
   ])
-  bytes = samples.with_records(radio_watch(10_000, 100), records)
   stdout = """
           from (s)       until (s)         picocoulombs  responsible
           0.000000        1.000000            8,000,000  idle
@@ -166,13 +179,14 @@ test "in lost time, the processor is costed as on just while it ran" with scenar
 }
 
 test "an overflow's running part is what its fast ticks add to the joined time" with scenarios {
-  // The one fast tick takes the time from 42.666666 s to 43 s, so it counts as 0.333334 s.
-  records = concat([
-    [0x30, 0, 0x40, 0, 0, 0],
-    [0xc2, 0x80, 1, 1, 1, 2, 0, 0, 0, 0, 0, 0, 0, 0, 0, 0, 0, 0],
-    [0x10, 6],
+  // The overflow has one tick of each clock. The fast one takes the time from 42.666666 s to 43 s,
+  // so it counts as 0.333334 s.
+  bytes = handwritten.trace(radio_watch(fast_hz: 3, slow_hz: 7), [
+    (0s, :level("cpu", 3)),
+    (0s, :acquire(slot: 0, "steps", "cpu")),
+    (128s / 3, :overflow(Loss { running: 1s / 3, asleep: 1s / 7, dropped: 2 })),
+    (44s, :level("cpu", 1)),
   ])
-  bytes = samples.with_records(radio_watch(3, 7), records)
   stdout = """
     The trace is damaged. What can be read lasts 44.000000 s, with 0.476191 s lost to overflow.
 
@@ -238,14 +252,19 @@ test "events lists what comes before damage, and then reports it" with scenarios
   })
 }
 
-// It's lost from 1.015 s until 2.025 s, with the processor running for 0.01 s of that.
+// It's lost from 1.015 s until 2.025 s.
 fn one_overflow() -> List<u8> {
-  records = concat([
-    [0x20, 100, 0x40, 0, 0, 0, 0x11, 0, 0x41, 0, 1, 1],
-    [0xc2, 0x96, 1, 100, 100, 7, 4, 0, 0, 0, 2, 0, 0, 0, 0, 0, 0, 0],
-    [0x21, 50, 0x01, 50, 0x10, 100],
+  loss = Loss { running: 10ms, asleep: 1s, dropped: 7, on_after: [("radio", 1)], kept_slots: [1] }
+  handwritten.trace(radio_watch(), [
+    (1s, :level("cpu", 2)),
+    (1s, :acquire(slot: 0, "steps", "cpu")),
+    (1s, :level("radio", 1)),
+    (1s, :acquire(slot: 1, "sync", "radio")),
+    (1.015s, :overflow(loss)),
+    (2.525s, :level("radio", 2)),
+    (3.025s, :level("radio", 0)),
+    (4.025s, :level("cpu", 1)),
   ])
-  samples.with_records(radio_watch(10_000, 100), records)
 }
 
 test "events lists those in a window, and an overflow that reaches into it" with scenarios {
@@ -302,15 +321,19 @@ test "events shows that an overflow ended a request, which isn't a leak" with sc
 }
 
 test "an overflow's line has what it changed, even from before the window" with scenarios {
-  var header = radio_watch(10_000, 100)
+  var header = radio_watch()
   header.components.push(Component { name: "gps", microamps: [3, 5200, 9000, 20_000] })
-  records = concat([
-    [0x45, 0, 1, 1, 0x42, 0, 0, 0, 0x43, 0, 1, 1, 0x11, 0],
-    [0xc2, 0x96, 1, 0, 100, 7, 0x20, 0, 0, 0, 0x48, 0, 0, 0, 0, 0, 0, 0],  // It keeps 3 and 6.
-    [0xc2, 0x96, 1, 0, 50, 1, 0x20, 0, 0, 0, 0x08, 0, 0, 0, 0, 0, 0, 0],   // Slot 6 was never open.
-    [0x02, 100],
+  on_after: List<(Text, Level)> = [("gps", 2)]
+  bytes = handwritten.trace(header, [
+    (0s, :acquire(slot: 5, "sync", "radio")),
+    (0s, :acquire(slot: 2, "steps", "cpu")),
+    (0s, :acquire(slot: 3, "sync", "radio")),
+    (0s, :level("radio", 1)),
+    (1.5s, :overflow(Loss { asleep: 1s, dropped: 7, on_after, kept_slots: [3, 6] })),
+    // This doesn't keep slot 6, but that was never open.
+    (4s, :overflow(Loss { asleep: 500ms, dropped: 1, on_after, kept_slots: [3] })),
+    (5.5s, :level("gps", 0)),
   ])
-  bytes = samples.with_records(header, records)
   stdout = """
           1.500000  overflow: 7 records lost, until 2.500000; radio is now at level 0; gps is now at level 2; slot 2 ended; slot 5 ended
           4.000000  overflow: 1 record lost, until 4.500000
@@ -426,7 +449,7 @@ test "periods shows when the battery drained" with scenarios {
 test "periods covers what can be read, and has no empty period or cause" with scenarios {
   unpowered = Component { name: "cpu", microamps: [0, 1, 2, 3] }
   header = Header { fast_hz: 10, slow_hz: 10, components: [unpowered], features: [] }
-  bytes = samples.with_records(header, [0x10, 15, 0xc0, 5])
+  bytes = handwritten.trace(header, [(1.5s, :level("cpu", 1)), (2s, :tick)])
   heading = "      from (s)       until (s)         picocoulombs    microamperes        lost (s)  largest cause\n"
   lines = """
           0.000000        1.000000                    0           0.000        0.000000  -
@@ -455,12 +478,16 @@ test "a day into three hours is past the end" with scenarios {
 }
 
 test "a window of a microsecond has its own shares, and the whole trace's blame" with scenarios {
-  header = Header { ..radio_watch(1_000_000, 100), features: ["steps", "sync", "music"] }
-  records = concat([
-    [0x10, 0, 0x40, 0, 2, 1, 0x41, 0, 0, 1, 0x42, 0, 1, 1, 0x21, 0],
-    [0x41, 100, 0, 0, 0x01, 10],
+  header = Header { ..radio_watch(fast_hz: 1_000_000), features: ["steps", "sync", "music"] }
+  bytes = handwritten.trace(header, [
+    (0s, :level("cpu", 1)),
+    (0s, :acquire(slot: 0, "music", "radio")),
+    (0s, :acquire(slot: 1, "steps", "radio")),
+    (0s, :acquire(slot: 2, "sync", "radio")),
+    (0s, :level("radio", 2)),
+    (100us, :acquire(slot: 1, "steps", "cpu")),
+    (110us, :level("radio", 0)),
   ])
-  bytes = samples.with_records(header, records)
   stdout = """
     The trace is damaged. What can be read lasts 0.000110 s, with 0.000000 s lost to overflow.
     The window is from 0.000001 s until 0.000002 s, with 0.000000 s lost to overflow.
@@ -579,11 +606,18 @@ test "--min makes one line of a sleep that's broken only by step counts" with sc
 }
 
 fn brief_stretches() -> List<u8> {
-  records = concat([
-    [0x10, 100, 0x40, 20, 0, 0, 0x00, 30, 0x41, 1, 1, 1, 0x11, 0],
-    [0x21, 2, 0x10, 100, 0x00, 50, 0x31, 100, 0x01, 50],
+  handwritten.trace(radio_watch(), [
+    (1s, :level("cpu", 1)),
+    (1.002s, :acquire(slot: 0, "steps", "cpu")),
+    (1.005s, :level("cpu", 0)),
+    (1.015s, :acquire(slot: 1, "sync", "radio")),
+    (1.015s, :level("radio", 1)),
+    (1.035s, :level("radio", 2)),
+    (2.035s, :level("cpu", 1)),
+    (2.04s, :level("cpu", 0)),
+    (3.04s, :level("radio", 3)),
+    (3.54s, :level("radio", 0)),
   ])
-  samples.with_records(radio_watch(10_000, 100), records)
 }
 
 test "nothing is folded without --min, or with --min 0" with scenarios {
@@ -677,11 +711,17 @@ test "a workout that's cut into brief stretches isn't shown as idle" with scenar
 }
 
 test "a line hides just under --min in a row, but not exactly that" with scenarios {
-  records = concat([
-    [0x41, 0, 1, 1, 0x11, 100, 0x21, 20, 0x01, 29],
-    [0x11, 1, 0x21, 20, 0x31, 30, 0x21, 40, 0x01, 100],
+  bytes = handwritten.trace(radio_watch(), [
+    (0s, :acquire(slot: 1, "sync", "radio")),
+    (1s, :level("radio", 1)),
+    (1.2s, :level("radio", 2)),
+    (1.49s, :level("radio", 0)),  // It was on for just under 0.5 s.
+    (1.5s, :level("radio", 1)),
+    (1.7s, :level("radio", 2)),
+    (2s, :level("radio", 3)),  // It has been on for exactly 0.5 s.
+    (2.4s, :level("radio", 2)),
+    (3.4s, :level("radio", 0)),
   ])
-  bytes = samples.with_records(radio_watch(10_000, 100), records)
   stdout = """
           from (s)       until (s)         picocoulombs  responsible
           0.000000        1.700000        1,640,220,000  idle (+3 brief)
@@ -701,9 +741,15 @@ test "the count of brief stretches has no commas" with scenarios {
 }
 
 test "--min goes by the text, even if the holders differ, unless it's 0" with scenarios {
-  header = Header { ..radio_watch(1, 1), features: ["a,", "a,", "a", "(0)"] }
-  records: List<u8> = [0x11, 0, 0x40, 0, 0, 1, 0x40, 1, 2, 1, 0x41, 0, 3, 1, 0xc1, 1]
-  with_trace(samples.with_records(header, records), () => {
+  header = Header { ..radio_watch(fast_hz: 1, slow_hz: 1), features: ["a,", "a,", "a", "(0)"] }
+  bytes = handwritten.trace(header, [
+    (0s, :level("radio", 1)),
+    (0s, :acquire(slot: 0, "a, (0)", "radio")),
+    (1s, :acquire(slot: 0, "a", "radio")),
+    (1s, :acquire(slot: 1, "(0)", "radio")),
+    (2s, :end),
+  ])
+  with_trace(bytes, () => {
     expect run_command("stretches trace --min 0").stdout.lines()[1..] == [
       "      0.000000        1.000000          306,000,000  radio at 1: a, (0)",
       "      1.000000        2.000000          306,000,000  radio at 1: a, (0)",
@@ -742,13 +788,15 @@ fn namesakes() -> List<u8> {
     features: ["alarm", "led", "alarm"],
   }
 
-  records = concat([
-    [0x40, 0, 2, 2, 0x22, 0],
-    [0x41, 100, 0, 1, 0x11, 0, 0x42, 0, 1, 2],
-    [0x40, 100, 2, 1],
-    [0x01, 100],
+  handwritten.trace(header, [
+    (0s, :acquire(slot: 0, "alarm (2)", "led (2)")),
+    (0s, :level("led (2)", 2)),
+    (1s, :acquire(slot: 1, "alarm (0)", "led (1)")),
+    (1s, :level("led (1)", 1)),
+    (1s, :acquire(slot: 2, "led", "led (2)")),
+    (2s, :acquire(slot: 0, "alarm (2)", "led (1)")),
+    (3s, :level("led (1)", 0)),
   ])
-  samples.with_records(header, records)
 }
 
 test "report tells namesakes apart by their numbers" with scenarios {
@@ -813,12 +861,16 @@ test "events tells namesakes apart by their numbers" with scenarios {
 }
 
 test "a feature named idle or total is printed with its number" with scenarios {
-  header = Header { ..radio_watch(10_000, 100), features: ["total", "idle", "Idle"] }
-  records = concat([
-    [0x40, 0, 1, 1, 0x21, 0, 0x01, 100],
-    [0x40, 100, 0, 1, 0x11, 0, 0x40, 100, 2, 1, 0x01, 100],
+  header = Header { ..radio_watch(), features: ["total", "idle", "Idle"] }
+  bytes = handwritten.trace(header, [
+    (0s, :acquire(slot: 0, "idle (1)", "radio")),
+    (0s, :level("radio", 2)),
+    (1s, :level("radio", 0)),
+    (2s, :acquire(slot: 0, "total (0)", "radio")),
+    (2s, :level("radio", 1)),
+    (3s, :acquire(slot: 0, "Idle", "radio")),
+    (4s, :level("radio", 0)),
   ])
-  bytes = samples.with_records(header, records)
   stdout = """
           from (s)       until (s)         picocoulombs    microamperes        lost (s)  largest cause
           0.000000        1.000000        5,206,000,000        5206.000        0.000000  idle (1)
@@ -952,7 +1004,7 @@ test "64 zeros are damage, but only counting from where a record should begin" w
           2.500000        3.500000        5,206,000,000  radio at 2: sync
 
     """
-  with_trace(samples.with_records(radio_watch(10_000, 100), records), () => {
+  with_trace(samples.with_records(radio_watch(), records), () => {
     expect run_command("stretches trace")
       == CommandResult { exit_code: 1, stdout, stderr: zero_run_error(141) }
   })

@@ -46,7 +46,7 @@ pub data Model {
   ended_in_overflow: Int = 0,
 }
 
-fn with_printed_names(header: Header) -> Header {
+pub fn with_printed_names(header: Header) -> Header {
   var printed = header
   for id, name in header.features {
     if name == "idle" or name == "total" { printed.features[id] = "{name} ({id})" }
