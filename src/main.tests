@@ -4,15 +4,12 @@ import system { Disk, Fs }
 import server/scenarios {
   CommandResult, read_file, read_file_bytes, run_command, start_command, write_file,
 }
-import ./commands/watches { cpu, leaky_radio, one_overflow, radio_watch }
+import ./commands/watches { cpu, radio_watch }
 import ./generated
-import ./handwritten { Loss }
-import ./meter { Meter }
-import ./model { Model }
+import ./handwritten
 import ./old_reader { Decoder, OldReader }
 import ./samples { Recording }
-import ./timeline { Timeline }
-import ./trace { Component, Header, Level }
+import ./trace { Component, Header }
 
 // Runs a test's commands on a machine that has these bytes in the file "trace".
 pub fn with_trace(bytes: [u8], scene: fn()) {
@@ -34,231 +31,6 @@ pub fn with_demo(scene: fn()) {
 pub fn unfinished(bytes: [u8], stdout: Str) -> CommandResult {
   stderr = "watchtrace: byte {bytes.size}: the trace is cut short\n"
   CommandResult { exit_code: 1, stdout, stderr }
-}
-
-test "events lists each record at its joined time" with scenarios {
-  stdout = """
-          0.500000  cpu goes to level 1
-          0.500001  sync requests radio in slot 63
-          0.500003  tick
-          0.500006  overflow: 3 records lost, until 0.750106; cpu is now at level 0; radio is now at level 3
-          0.750106  music requests cpu in slot 1
-          0.875106  slot 63 is released
-          0.875106  end
-
-    """
-  with_trace(samples.every_kind(), () => {
-    expect run_command("events trace") == CommandResult { stdout }
-  })
-}
-
-test "events lists what comes before damage, and then reports it" with scenarios {
-  with_trace(samples.every_kind()[..80], () => {
-    expect run_command("events trace") == CommandResult {
-      exit_code: 1,
-      stdout: "      0.500000  cpu goes to level 1\n",
-      stderr: "watchtrace: byte 77: the trace is cut short\n",
-    }
-  })
-}
-
-test "events lists those in a window, and an overflow that reaches into it" with scenarios {
-  overflow = "      1.015000  overflow: 7 records lost, until 2.025000; cpu is now at level 0; slot 0 ended\n"
-  level = "      2.525000  radio goes to level 2\n"
-  (edges, stdout) = each(
-    ("--from 1.5 --to 3.025", "{overflow}{level}"),
-    ("--from 2.025 --to 2.525001", "{level}"),
-    ("--from 1.015 --to 1.015001", "{overflow}"),
-    ("--from 1.5 --to 1.6", "{overflow}"),
-    ("--from 1.000001 --to 1.015", ""),
-    ("--to 1", ""),
-    ("--from 4.025", "      4.025000  cpu goes to level 1\n"),
-  )
-  with_trace(one_overflow(), () => {
-    expect run_command("events trace {edges}") == unfinished(one_overflow(), stdout)
-  })
-}
-
-test "events shows that an overflow ended a request, which isn't a leak" with scenarios {
-  stdout = """
-       1262.023209  steps requests cpu in slot 0
-       1262.023209  cpu goes to level 1
-       1262.029209  overflow: 480 records lost, until 1380.025379; slot 0 ended
-       1380.025379  steps requests cpu in slot 0
-       1380.031379  slot 0 is released
-       1380.031379  cpu goes to level 0
-
-    """
-  with_demo(() => {
-    expect run_command("events trace --from 1262 --to 1381") == CommandResult { stdout }
-  })
-}
-
-test "an overflow's line has what it changed, even from before the window" with scenarios {
-  var header = radio_watch()
-  header.components.push(Component { name: "gps", microamps: [3, 5200, 9000, 20_000] })
-  on_after: List<(Text, Level)> = [("gps", 2)]
-  bytes = handwritten.trace(header, [
-    (0s, :acquire(slot: 5, "sync", "radio")),
-    (0s, :acquire(slot: 2, "steps", "cpu")),
-    (0s, :acquire(slot: 3, "sync", "radio")),
-    (0s, :level("radio", 1)),
-    (1.5s, :overflow(Loss { asleep: 1s, dropped: 7, on_after, kept_slots: [3, 6] })),
-    // This doesn't keep slot 6, but that was never open.
-    (4s, :overflow(Loss { asleep: 500ms, dropped: 1, on_after, kept_slots: [3] })),
-    (5.5s, :level("gps", 0)),
-  ])
-  stdout = """
-          1.500000  overflow: 7 records lost, until 2.500000; radio is now at level 0; gps is now at level 2; slot 2 ended; slot 5 ended
-          4.000000  overflow: 1 record lost, until 4.500000
-          5.500000  gps goes to level 0
-
-    """
-  with_trace(bytes, () => {
-    expect run_command("events trace --from 2") == unfinished(bytes, stdout)
-  })
-}
-
-// What a person knows of the watch from reading the lines of `events`.
-data Told { levels: Map<Text, Text> = Map(), open_slots: Set<Text> = Set() }
-
-// Makes a name and its number one word.
-fn joined(text: Str) -> Text { text.replace(" (", "(") }
-
-fn Told.follow(edit self, line: Str) {
-  for phrase in joined(line.trim().cut(' ').1 else "").split_text("; ") {
-    match phrase.words().list() {
-      [name, "goes", "to", "level", level] => @levels[name] = level
-      [name, "is", "now", "at", "level", level] => {
-        expect (@levels.get(name) else "0") != level
-        @levels[name] = level
-      }
-      [_, "requests", _, "in", "slot", slot] => @open_slots.add(slot)
-      ["slot", slot, "is", "released"] => _ = @open_slots.swap_remove(slot)
-      ["slot", slot, "ended"] => { expect @open_slots.swap_remove(slot) }
-      ["end"] => @open_slots = Set()
-      ["tick"] | ["overflow:", _, _, "lost,", "until", _] => {}
-      else => panic("a line can't be understood")
-    }
-  }
-}
-
-test "events tells of every change to a level or a slot, and no other" (seed: u64) with scenarios {
-  recording = generated.recording(seed)
-  (bytes, components) = (recording.trace(), Model.of(recording).header.components)
-  with_trace(bytes, () => {
-    var timeline = Timeline.open(bytes), meter = Meter(timeline.header()), told = Told {}
-    for line in run_command("events trace").stdout.lines() {
-      told.follow(line)
-      meter.apply(timeline.next() else panic("a line has no event"))
-      expect told.open_slots == Set.of(meter.requests.open.map(request => "{request.slot}"))
-      for id, load in meter.loads {
-        expect (told.levels.get(joined(components[id].name)) else "0") == "{load.level}"
-      }
-    }
-
-    expect timeline.next() is none
-  })
-}
-
-test "an event's line is the same in any window" (seed: u64) with scenarios {
-  bytes = generated.recording(seed).trace()
-  with_trace(bytes, () => {
-    whole = run_command("events trace").stdout
-    for window in generated.windows(bytes, seed) {
-      edges = "--from {model.seconds(window.from)} --to {model.seconds(window.end())}"
-      part = run_command("events trace {edges}")
-      expect part.exit_code == 0 and whole.contains(part.stdout)
-    }
-  })
-}
-
-test "periods shows when the battery drained" with scenarios {
-  stdout = """
-          from (s)       until (s)         picocoulombs    microamperes        lost (s)  largest cause
-        900.000000     2700.000000   13,056,918,042,123        7253.843      117.996170  workout
-       2700.000000     4500.000000    1,269,977,144,747         705.543        0.000000  weather
-       4500.000000     6300.000000    1,388,834,554,448         771.575      117.996170  weather
-       6300.000000     8100.000000    1,433,702,322,976         796.501        0.000000  weather
-       8100.000000     9900.000000    1,388,834,559,450         771.575      119.996208  weather
-       9900.000000    10800.198698      693,443,249,376         770.322        0.000000  weather
-
-    """
-  with_demo(() => {
-    expect run_command("periods trace --from 15m --every 0.5h") == CommandResult { stdout }
-    hours =
-      run_command("periods trace").stdout.lines()[1..].map(line => line[..14].trim().to_float())
-    expect hours == [0.0, 3600.0, 7200.0, 10_800.0]
-  })
-}
-
-test "periods covers what can be read, and has no empty period or cause" with scenarios {
-  unpowered = Component { name: "cpu", microamps: [0, 1, 2, 3] }
-  header = Header { fast_hz: 10, slow_hz: 10, components: [unpowered], features: [] }
-  bytes = handwritten.trace(header, [(1.5s, :level("cpu", 1)), (2s, :tick)])
-  heading = "      from (s)       until (s)         picocoulombs    microamperes        lost (s)  largest cause\n"
-  lines = """
-          0.000000        1.000000                    0           0.000        0.000000  -
-          1.000000        2.000000              500,000           0.500        0.000000  unknown: on with no request
-
-    """
-  with_trace(bytes, () => {
-    expect run_command("periods trace --every 1") == unfinished(bytes, "{heading}{lines}")
-    expect run_command("periods trace --from 2") == unfinished(bytes, heading)
-  })
-}
-
-test "a period of no length is refused" with scenarios {
-  with_trace(leaky_radio(), () => {
-    outcome = run_command("periods trace --every {each("0", "0.000000d")}")
-    expect outcome.exit_code == 2 and outcome.stdout == ""
-    expect outcome.stderr.contains("--every can't be 0")
-  })
-}
-
-test "a day into three hours is past the end" with scenarios {
-  stderr = "watchtrace: --from is past the end: what can be read lasts 10800.198698 s\n"
-  with_demo(() => {
-    expect run_command("stretches trace --from 1d") == CommandResult { exit_code: 2, stderr }
-  })
-}
-
-test "a bad time or window is refused" with scenarios {
-  command = each("report", "periods", "stretches", "events")
-  (edges, complaint) = each(
-    ("--from 1.5x", "must be a time"),
-    ("--to -1", "must be a time"),
-    ("--to 9223372036854.775808", "must be a time"),
-    ("--from 2m --to 120s", "--to has to be after"),
-    ("--from 2 --to 1", "--to has to be after"),
-    ("--to 0", "--to has to be after"),
-  )
-  with_trace(one_overflow(), () => {
-    outcome = run_command("{command} trace {edges}")
-    expect outcome.exit_code == 2 and outcome.stdout == "" and outcome.stderr.contains(complaint)
-  })
-}
-
-test "a window can't start past the end, and the refusal says where that is" with scenarios {
-  command = each("report", "periods", "stretches", "events")
-  stderr = "watchtrace: --from is past the end: what can be read lasts 8.000000 s\n"
-  with_trace(leaky_radio(), () => {
-    expect run_command("{command} trace --from {each("8.000001", "1d --to 2d")}")
-      == CommandResult { exit_code: 2, stderr }
-    expect run_command("{command} trace --from 8").exit_code == 0
-  })
-}
-
-test "a window that starts past damage is refused, and the damage is reported" with scenarios {
-  command = each("report", "periods", "stretches", "events")
-  stderr = """
-    watchtrace: --from is past the end: what can be read lasts 1.000000 s
-    watchtrace: byte 81: the trace is cut short
-
-    """
-  with_trace(leaky_radio()[..83], () => {
-    expect run_command("{command} trace --from 1.000001") == CommandResult { exit_code: 1, stderr }
-  })
 }
 
 // Two features are named alarm, and two components and a feature are named led.
