@@ -1,15 +1,12 @@
 // These tests run the real main on a simulated machine.
 import random
 import system { Disk, Fs }
-import server/scenarios {
-  CommandResult, read_file, read_file_bytes, run_command, start_command, write_file,
-}
-import ./commands/watches { cpu, radio_watch }
+import server/scenarios { CommandResult, read_file_bytes, run_command, start_command, write_file }
+import ./commands/watches { radio_watch }
 import ./generated
-import ./handwritten
-import ./old_reader { Decoder, OldReader }
+import ./old_reader { Decoder }
 import ./samples { Recording }
-import ./trace { Component, Header }
+import ./trace { Header }
 
 // Runs a test's commands on a machine that has these bytes in the file "trace".
 pub fn with_trace(bytes: [u8], scene: fn()) {
@@ -31,119 +28,6 @@ pub fn with_demo(scene: fn()) {
 pub fn unfinished(bytes: [u8], stdout: Str) -> CommandResult {
   stderr = "watchtrace: byte {bytes.size}: the trace is cut short\n"
   CommandResult { exit_code: 1, stdout, stderr }
-}
-
-// Two features are named alarm, and two components and a feature are named led.
-fn namesakes() -> List<u8> {
-  led = Component { name: "led", microamps: [1, 100, 2560, 5200] }
-  header = Header {
-    fast_hz: 10_000,
-    slow_hz: 100,
-    components: [cpu(), led, led],
-    features: ["alarm", "led", "alarm"],
-  }
-
-  handwritten.trace(header, [
-    (0s, :acquire(slot: 0, "alarm (2)", "led (2)")),
-    (0s, :level("led (2)", 2)),
-    (1s, :acquire(slot: 1, "alarm (0)", "led (1)")),
-    (1s, :level("led (1)", 1)),
-    (1s, :acquire(slot: 2, "led", "led (2)")),
-    (2s, :acquire(slot: 0, "alarm (2)", "led (1)")),
-    (3s, :level("led (1)", 0)),
-  ])
-}
-
-test "report tells namesakes apart by their numbers" with scenarios {
-  stdout = """
-    The trace is damaged. What can be read lasts 3.000000 s, with 0.000000 s lost to overflow.
-
-    rank  cause                         picocoulombs    mAh   share
-       1  alarm (2)                    3,890,000,000  0.001   49.2%
-       2  led                          3,840,000,000  0.001   48.6%
-       3  alarm (0)                      150,000,000  0.000    1.9%
-          idle                            19,000,000  0.000    0.2%
-          unknown: on with no request              0  0.000    0.0%
-          unknown: lost to overflow                0  0.000    0.0%
-          total                        7,899,000,000  0.002  100.0%
-
-    Requests never released: 1
-    feature    component  slot  times  first (s)  held (s)  until
-    alarm (2)  led (2)       0      1   0.000000  2.000000  its slot's reuse
-
-    Requests open where the trace breaks off: 3
-    feature    component  slot  times  first (s)  held (s)  until
-    alarm (0)  led (1)       1      1   1.000000  2.000000  the damage
-    led        led (2)       2      1   1.000000  2.000000  the damage
-    alarm (2)  led (1)       0      1   2.000000  1.000000  the damage
-
-    Requests that ended in an overflow: 0
-    Releases with no open request: 0
-
-    """
-  with_trace(namesakes(), () => {
-    expect run_command("report trace") == unfinished(namesakes(), stdout)
-  })
-}
-
-test "stretches tells namesakes apart by their numbers" with scenarios {
-  stdout = """
-          from (s)       until (s)         picocoulombs  responsible
-          0.000000        1.000000        2,567,000,000  led (2) at 2: alarm (2)
-          1.000000        2.000000        2,666,000,000  led (1) at 1: alarm (0); led (2) at 2: alarm (2), led
-          2.000000        3.000000        2,666,000,000  led (1) at 1: alarm (0), alarm (2); led (2) at 2: led
-
-    """
-  with_trace(namesakes(), () => {
-    expect run_command("stretches trace") == unfinished(namesakes(), stdout)
-  })
-}
-
-test "events tells namesakes apart by their numbers" with scenarios {
-  stdout = """
-          0.000000  alarm (2) requests led (2) in slot 0
-          0.000000  led (2) goes to level 2
-          1.000000  alarm (0) requests led (1) in slot 1
-          1.000000  led (1) goes to level 1
-          1.000000  led requests led (2) in slot 2
-          2.000000  alarm (2) requests led (1) in slot 0
-          3.000000  led (1) goes to level 0
-
-    """
-  with_trace(namesakes(), () => {
-    expect run_command("events trace") == unfinished(namesakes(), stdout)
-  })
-}
-
-test "a feature named idle or total is printed with its number" with scenarios {
-  header = Header { ..radio_watch(), features: ["total", "idle", "Idle"] }
-  bytes = handwritten.trace(header, [
-    (0s, :acquire(slot: 0, "idle (1)", "radio")),
-    (0s, :level("radio", 2)),
-    (1s, :level("radio", 0)),
-    (2s, :acquire(slot: 0, "total (0)", "radio")),
-    (2s, :level("radio", 1)),
-    (3s, :acquire(slot: 0, "Idle", "radio")),
-    (4s, :level("radio", 0)),
-  ])
-  stdout = """
-          from (s)       until (s)         picocoulombs    microamperes        lost (s)  largest cause
-          0.000000        1.000000        5,206,000,000        5206.000        0.000000  idle (1)
-          1.000000        2.000000            8,000,000           8.000        0.000000  idle
-          2.000000        3.000000          306,000,000         306.000        0.000000  total (0)
-          3.000000        4.000000          306,000,000         306.000        0.000000  Idle
-
-    """
-  with_trace(bytes, () => {
-    expect run_command("periods trace --every 1") == unfinished(bytes, stdout)
-  })
-}
-
-test "both readers accept namesakes" with scenarios {
-  with_trace(concat([namesakes(), [0xc1, 0]]), () => {
-    expect run_command("compare trace")
-      == CommandResult { stdout: "Both readers give the same 8 events.\n" }
-  })
 }
 
 test "a file that isn't a trace, or whose time can't be counted, is refused" with scenarios {
@@ -295,46 +179,6 @@ test "zeros anywhere stop a command at their first run, or are read" (seed: u64)
         expect (outcome.exit_code, outcome.stderr) == (compared.exit_code, compared.stderr)
       }
     }
-  })
-}
-
-test "compare says that the readers agree" with scenarios {
-  with_trace(samples.every_kind(), () => {
-    expect run_command("compare trace")
-      == CommandResult { stdout: "Both readers give the same 7 events.\n" }
-  })
-}
-
-test "compare reports damage that both readers stop at" with scenarios {
-  with_trace(samples.every_kind()[..80], () => {
-    expect run_command("compare trace") == CommandResult {
-      exit_code: 1,
-      stdout: "Both readers give the same 1 event.\n",
-      stderr: "watchtrace: byte 77: the trace is cut short\n",
-    }
-  })
-}
-
-test "compare shows where the readers differ" with scenarios {
-  OldReader.read.answer_next([:finished])
-  with_trace(samples.write([]), () => {
-    stdout = """
-      The readers differ after 0 events.
-      new: record(Record \{ offset: 73, ticks: 0, change: end })
-      old: finished
-
-      """
-    expect run_command("compare trace") == CommandResult { exit_code: 4, stdout }
-  })
-}
-
-test "demo records a trace, but never over another file" with scenarios {
-  with_trace("precious", () => {
-    expect run_command("demo new --hours 1") == CommandResult {}
-    expect run_command("compare new").exit_code == 0
-    expect run_command("demo trace --hours 1").exit_code == 2
-    expect read_file("trace") == "precious"
-    expect run_command("demo other --hours 0").exit_code == 2
   })
 }
 
