@@ -8,7 +8,7 @@ import /src/model { Model }
 import /src/samples
 import /src/timeline { Timeline }
 import /src/trace { Component, Level }
-import ./watches { cpu, one_overflow, radio_watch }
+import ./watches { one_overflow, radio_watch }
 
 test "events lists each record at its joined time" with scenarios {
   stdout = """
@@ -102,6 +102,33 @@ test "an overflow's line has what it changed, even from before the window" with 
     """
   with_trace(bytes, () => {
     expect run_command("events trace --from 2") == unfinished(bytes, stdout)
+  })
+}
+
+test "an overflow ends a reused slot once, and the next one doesn't end it again" with scenarios {
+  bytes = handwritten.trace(radio_watch(), [
+    (0s, :acquire(slot: 3, "steps", "radio")),
+    (0.1s, :acquire(slot: 3, "sync", "radio")),
+    (0.1s, :acquire(slot: 4, "steps", "cpu")),
+    (0.1s, :level("cpu", 1)),
+    (0.115s, :overflow(Loss { running: 10ms, asleep: 100ms, dropped: 1 })),
+    (1.625s, :overflow(Loss { asleep: 200ms, dropped: 2, on_after: [("radio", 2)] })),
+    (1.825s, :acquire(slot: 3, "steps", "radio")),
+    (1.875s, :level("radio", 0)),
+  ])
+  stdout = """
+          0.000000  steps requests radio in slot 3
+          0.100000  sync requests radio in slot 3
+          0.100000  steps requests cpu in slot 4
+          0.100000  cpu goes to level 1
+          0.115000  overflow: 1 record lost, until 0.225000; cpu is now at level 0; slot 3 ended; slot 4 ended
+          1.625000  overflow: 2 records lost, until 1.825000; radio is now at level 2
+          1.825000  steps requests radio in slot 3
+          1.875000  radio goes to level 0
+
+    """
+  with_trace(bytes, () => {
+    expect run_command("events trace") == unfinished(bytes, stdout)
   })
 }
 

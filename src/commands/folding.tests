@@ -4,7 +4,7 @@ import /src/handwritten
 import /src/main { unfinished, with_demo, with_trace }
 import /src/samples { Step }
 import /src/trace { Header }
-import ./watches { cpu, leaky_radio, radio_watch }
+import ./watches { leaky_radio, radio_watch }
 
 fn brief_stretches() -> List<u8> {
   handwritten.trace(radio_watch(), [
@@ -178,6 +178,24 @@ test "--min goes by the text, even if the holders differ, unless it's 0" with sc
     ]
     expect run_command("stretches trace --min 0.000001").stdout.lines()[1..]
       == ["      0.000000        2.000000          612,000,000  radio at 1: a, (0)"]
+  })
+}
+
+test "long stretches with the same text join, and aren't counted as brief" with scenarios {
+  bytes = handwritten.trace(Header { ..radio_watch(), features: ["a,", "a,", "a", "(0)"] }, [
+    (0s, :level("radio", 1)),
+    (0s, :acquire(slot: 0, "a, (0)", "radio")),
+    (1s, :acquire(slot: 0, "a", "radio")),
+    (1s, :acquire(slot: 1, "(0)", "radio")),
+    (2s, :level("radio", 0)),
+  ])
+  stdout = """
+          from (s)       until (s)         picocoulombs  responsible
+          0.000000        2.000000          612,000,000  radio at 1: a, (0)
+
+    """
+  with_trace(bytes, () => {
+    expect run_command("stretches trace --min 0.01") == unfinished(bytes, stdout)
   })
 }
 

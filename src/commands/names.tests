@@ -117,3 +117,44 @@ test "a feature named idle or total is printed with its number" with scenarios {
     expect run_command("periods trace --every 1") == unfinished(bytes, stdout)
   })
 }
+
+test "a feature named - and a component named idle aren't numbered" with scenarios {
+  var header = Header { ..radio_watch(), features: ["total", "-", "idle", "idle"] }
+  header.components[1].name = "idle"
+  bytes = handwritten.trace(header, [
+    (0s, :acquire(slot: 0, "total (0)", "idle")),
+    (0s, :level("idle", 1)),
+    (1s, :acquire(slot: 0, "-", "idle")),
+    (2s, :acquire(slot: 1, "idle (3)", "idle")),
+    (3s, :level("idle", 0)),
+  ])
+  stdout = """
+    The trace is damaged. What can be read lasts 3.000000 s, with 0.000000 s lost to overflow.
+
+    rank  cause                        picocoulombs    mAh   share
+       1  -                             450,000,000  0.000   49.0%
+       2  total (0)                     300,000,000  0.000   32.7%
+       3  idle (3)                      150,000,000  0.000   16.3%
+       4  idle (2)                                0  0.000    0.0%
+          idle                           18,000,000  0.000    2.0%
+          unknown: on with no request             0  0.000    0.0%
+          unknown: lost to overflow               0  0.000    0.0%
+          total                         918,000,000  0.000  100.0%
+
+    Requests never released: 1
+    feature    component  slot  times  first (s)  held (s)  until
+    total (0)  idle          0      1   0.000000  1.000000  its slot's reuse
+
+    Requests open where the trace breaks off: 2
+    feature   component  slot  times  first (s)  held (s)  until
+    -         idle          0      1   1.000000  2.000000  the damage
+    idle (3)  idle          1      1   2.000000  1.000000  the damage
+
+    Requests that ended in an overflow: 0
+    Releases with no open request: 0
+
+    """
+  with_trace(bytes, () => {
+    expect run_command("report trace") == unfinished(bytes, stdout)
+  })
+}

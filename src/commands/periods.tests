@@ -3,7 +3,7 @@ import server/scenarios { CommandResult, run_command }
 import /src/handwritten
 import /src/main { unfinished, with_demo, with_trace }
 import /src/trace { Component, Header }
-import ./watches { cpu, leaky_radio }
+import ./watches { leaky_radio, one_overflow, radio_watch }
 
 test "periods shows when the battery drained" with scenarios {
   stdout = """
@@ -37,6 +37,50 @@ test "periods covers what can be read, and has no empty period or cause" with sc
   with_trace(bytes, () => {
     expect run_command("periods trace --every 1") == unfinished(bytes, "{heading}{lines}")
     expect run_command("periods trace --from 2") == unfinished(bytes, heading)
+  })
+}
+
+test "periods start at --from, and divide an overflow between them" with scenarios {
+  bytes = one_overflow(until: 3.025s)
+  stdout = """
+          from (s)       until (s)         picocoulombs    microamperes        lost (s)  largest cause
+          0.750000        1.150000          116,413,184         291.033        0.135000  steps
+          1.150000        1.550000          139,012,434         347.531        0.400000  unknown: lost to overflow
+          1.550000        1.950000          139,008,240         347.521        0.400000  unknown: lost to overflow
+          1.950000        2.350000          125,516,142         313.790        0.075000  sync
+          2.350000        2.750000        1,224,900,000        3062.250        0.000000  sync
+
+    """
+  with_trace(bytes, () => {
+    expect run_command("periods trace --from 0.75 --to 2.75 --every 0.4")
+      == unfinished(bytes, stdout)
+  })
+}
+
+test "a period's largest cause is the first of equals, and is - with no charge" with scenarios {
+  components: List<Component> = [
+    Component { name: "cpu", microamps: [0, 10, 20, 30] },
+    Component { name: "radio", microamps: [0, 100, 110, 120] },
+  ]
+
+  bytes = handwritten.trace(Header { ..radio_watch(), components }, [
+    (1s, :acquire(slot: 0, "sync", "radio")),
+    (1s, :level("radio", 1)),
+    (1.5s, :acquire(slot: 0, "steps", "radio")),
+    (2s, :acquire(slot: 0, "sync", "cpu")),
+    (3s, :level("radio", 0)),
+    (3.5s, :level("radio", 1)),
+  ])
+  stdout = """
+          from (s)       until (s)         picocoulombs    microamperes        lost (s)  largest cause
+          0.000000        1.000000                    0           0.000        0.000000  -
+          1.000000        2.000000          100,000,000         100.000        0.000000  steps
+          2.000000        3.000000          100,000,000         100.000        0.000000  unknown: on with no request
+          3.000000        3.500000                    0           0.000        0.000000  -
+
+    """
+  with_trace(bytes, () => {
+    expect run_command("periods trace --every 1") == unfinished(bytes, stdout)
   })
 }
 

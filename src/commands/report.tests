@@ -4,7 +4,7 @@ import /src/handwritten { Loss }
 import /src/main { unfinished, with_demo, with_trace }
 import /src/samples { Recording, Step }
 import /src/trace { Header }
-import ./watches { cpu, leaky_radio, radio_watch, second }
+import ./watches { cpu, leaky_radio, one_overflow, radio_watch, second }
 
 test "report ranks the features, and lists the requests never released" with scenarios {
   stdout = """
@@ -205,6 +205,35 @@ test "a window doesn't blame a request that's released after it" with scenarios 
       Releases with no open request: 0
 
       """)
+  })
+}
+
+test "a window inside an overflow is all lost, but lists a request that was kept" with scenarios {
+  bytes = one_overflow(until: 3.025s)
+  stdout = """
+    The trace is damaged. What can be read lasts 3.025000 s, with 1.010000 s lost to overflow.
+    The window is from 1.250000 s until 1.750000 s, with 0.500000 s lost to overflow.
+
+    rank  cause                        picocoulombs    mAh   share
+       1  steps                                   0  0.000    0.0%
+       2  sync                                    0  0.000    0.0%
+          idle                                    0  0.000    0.0%
+          unknown: on with no request             0  0.000    0.0%
+          unknown: lost to overflow     173,764,494  0.000  100.0%
+          total                         173,764,494  0.000  100.0%
+
+    Requests never released: 0
+
+    Requests open where the trace breaks off: 1
+    feature  component  slot  times  first (s)  held (s)  until
+    sync     radio         1      1   1.000000  0.500000  the damage
+
+    Requests that ended in an overflow: 0
+    Releases with no open request: 0
+
+    """
+  with_trace(bytes, () => {
+    expect run_command("report trace --from 1.25 --to 1.75") == unfinished(bytes, stdout)
   })
 }
 

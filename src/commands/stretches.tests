@@ -71,3 +71,11 @@ test "stretches are cut at a window's edges, even inside an overflow" with scena
     expect run_command("stretches trace --from 1.5 --to 2.75") == unfinished(one_overflow(), stdout)
   })
 }
+
+test "a window that starts where the trace breaks off has just the heading" with scenarios {
+  bytes = handwritten.trace(radio_watch(), [(1s, :level("radio", 1)), (2s, :level("radio", 0))])
+  heading = "      from (s)       until (s)         picocoulombs  responsible\n"
+  with_trace(bytes, () => {
+    expect run_command("stretches trace --from 2") == unfinished(bytes, heading)
+  })
+}

@@ -1,5 +1,5 @@
 // The watches and traces that the tests of several commands share.
-import /src/handwritten { Loss }
+import /src/handwritten { Happening, Loss }
 import /src/samples { Step }
 import /src/trace { Component, Header }
 
@@ -10,10 +10,10 @@ pub fn radio_watch(fast_hz: u32 = 10_000, slow_hz: u32 = 100) -> Header {
   Header { fast_hz, slow_hz, components: [cpu(), radio], features: ["steps", "sync"] }
 }
 
-// It's lost from 1.015 s until 2.025 s.
-pub fn one_overflow() -> List<u8> {
+// It's lost from 1.015 s until 2.025 s, and has nothing after `until`.
+pub fn one_overflow(until: Duration = 4.025s) -> List<u8> {
   loss = Loss { running: 10ms, asleep: 1s, dropped: 7, on_after: [("radio", 1)], kept_slots: [1] }
-  handwritten.trace(radio_watch(), [
+  happenings: List<(Duration, Happening)> = [
     (1s, :level("cpu", 2)),
     (1s, :acquire(slot: 0, "steps", "cpu")),
     (1s, :level("radio", 1)),
@@ -22,7 +22,9 @@ pub fn one_overflow() -> List<u8> {
     (2.525s, :level("radio", 2)),
     (3.025s, :level("radio", 0)),
     (4.025s, :level("cpu", 1)),
-  ])
+  ]
+
+  handwritten.trace(radio_watch(), happenings.filter(((at, _)) => at <= until))
 }
 
 pub const second: u32 = 32_768

@@ -2,7 +2,7 @@
 import random
 import server/scenarios { CommandResult, read_file_bytes, run_command, write_file }
 import /src/generated
-import /src/main { with_demo, with_trace }
+import /src/main { unfinished, with_demo, with_trace }
 import /src/old_reader { Decoder }
 import /src/samples
 import ./watches { radio_watch }
@@ -45,6 +45,14 @@ test "64 zeros are damage, but only counting from where a record should begin" w
   with_trace(samples.with_records(radio_watch(), records), () => {
     expect run_command("stretches trace")
       == CommandResult { exit_code: 1, stdout, stderr: zero_run_error(141) }
+  })
+}
+
+test "compare reads 64 zeros as 32 records" with scenarios {
+  bytes = samples.with_records(radio_watch(), concat([[0x11, 100], zeros(64), [0x01, 100]]))
+  with_trace(bytes, () => {
+    expect run_command("compare trace")
+      == unfinished(bytes, "Both readers give the same 34 events.\n")
   })
 }
 
