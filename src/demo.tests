@@ -1,13 +1,11 @@
 import ./compare
-import ./meter { Meter }
-import ./timeline { Timeline }
+import ./meter { meter_of }
 
 test "the demo's trace shows what its watch did" {
   bytes = record(1)
   expect compare.compare(bytes) is :same(_, none)
 
-  var timeline = Timeline.open(bytes), meter = Meter(timeline.header())
-  while timeline.next() is some(event) { meter.apply(event) }
+  meter = meter_of(bytes)
 
   // The slow clock can miss up to a tick of 31 microseconds in each of the 3,600 sleeps.
   expect (meter.now - 3_600_000_000).abs() < 3600 * 31

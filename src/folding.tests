@@ -3,7 +3,7 @@ import ./generated
 import ./ledger { Cause }
 import ./model { Model, ModelStretch }
 import ./stretches { Use }
-import ./survey { Survey }
+import ./survey { survey_of }
 
 fn use_of(component: Int, cause: Cause) -> Use { Use { component, level: 1, cause } }
 
@@ -107,10 +107,7 @@ test "the lines add up to the report's time and charge, and to the lost part of 
   recording = generated.recording(seed)
   (bytes, whole) = (recording.trace(), Model.of(recording))
   for window in [Window {}] + generated.windows(bytes, seed) {
-    var timeline = Timeline.open(bytes), survey = Survey(timeline.header(), window)
-    while timeline.next() is some(event) { survey.apply(event) }
-
-    usage = survey.usage()
+    usage = survey_of(bytes, window).usage()
     for minimum in [0] + minimums(whole.stretches, seed) {
       lines = lines_of(bytes, window, minimum)
       spans = lines.map(line => line.span)

@@ -4,7 +4,7 @@ import ./samples { Recording, Script, Step }
 import ./timeline { Timeline }
 import ./trace { Change, Overflow }
 
-fn measure(bytes: [u8]) -> Meter {
+pub fn meter_of(bytes: [u8]) -> Meter {
   var timeline = Timeline.open(bytes), meter = Meter(timeline.header())
   while timeline.next() is some(event) { meter.apply(event) }
   meter
@@ -15,7 +15,7 @@ const fast_second: u32 = 3_000_000
 const million = 1_000_000  // the picocoulombs in a microampere for a second
 
 test "overlapping requests share a component by feature, and only while it's on" {
-  ledger = measure(samples.write([
+  ledger = meter_of(samples.write([
     Step { wait: 0, action: :acquire(0, 0, 1) },
     Step { wait: slow_second, action: :set_level(1, 2) },
     Step { wait: slow_second, action: :acquire(1, 2, 1) },
@@ -31,7 +31,7 @@ test "overlapping requests share a component by feature, and only while it's on"
 }
 
 test "lost time is unknown, even under a request that was open throughout" {
-  meter = measure(
+  meter = meter_of(
     samples.write(
       [
         Step { wait: 0, action: :set_level(0, 1) },
@@ -56,7 +56,7 @@ test "the largest currents can be drawn for the longest time" {
 
 fn expect_agreement(recording: Recording) {
   expected = Model.of(recording)
-  meter = measure(recording.trace())
+  meter = meter_of(recording.trace())
   ledger = meter.ledger
   expect ledger.features == expected.header.features.map(name => expected.charge_of(name))
   expect ledger.idle == expected.charge_of("idle")

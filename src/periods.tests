@@ -4,18 +4,12 @@ import ./labels { Labels }
 import ./listing
 import ./model { Model }
 import ./samples { Recording }
-import ./survey { Survey }
+import ./survey { survey_of }
 
 fn periods_of(bytes: [u8], window: Window, length: Length) -> List<Usage> {
   var timeline = Timeline.open(bytes), periods = List<Usage>()
   each_period(edit timeline, window, length, period => periods.push(period))
   periods
-}
-
-fn reported(bytes: [u8], window: Window) -> Usage {
-  var timeline = Timeline.open(bytes), survey = Survey(timeline.header(), window)
-  while timeline.next() is some(event) { survey.apply(event) }
-  survey.usage()
 }
 
 // The line for a period, from the model of just that window.
@@ -50,7 +44,7 @@ test "periods fill the window, and each agrees with the report and the model" (s
     var from = window.from
     for period in periods_of(bytes, window, length) {
       until = min(from + length, end)
-      expect from < until and period == reported(bytes, Window { from, to: until })
+      expect from < until and period == survey_of(bytes, Window { from, to: until }).usage()
       expect model.unpadded(listing.period_line(labels, period))
         == expected_line(recording, from, until)
       from = until

@@ -2,16 +2,15 @@ import ./generated
 import ./model { Model }
 import ./requests { Leak }
 import ./samples { Recording, Step }
-import ./timeline { Timeline }
+import ./survey { survey_of }
+import ./timeline { Timeline, passes_for_whole }
 import ./trace { Header }
 
 // The lines of the report's paragraphs: its length, the charge, the leaks, any requests that are
 // open where it breaks off, and the counts.
 fn paragraphs(bytes: [u8], window: Window) -> List<List<Text>> {
-  var timeline = Timeline.open(bytes), survey = Survey(timeline.header(), window)
-  while timeline.next() is some(event) { survey.apply(event) }
-  is_damaged = timeline.damage is not none
-  text = report(Labels(timeline.header()), survey, is_damaged, shows_window: window != Window {})
+  (labels, is_damaged) = (Labels(Timeline.open(bytes).header()), not passes_for_whole(bytes))
+  text = report(labels, survey_of(bytes, window), is_damaged, shows_window: window != Window {})
   text.split_text("\n\n").map(paragraph => paragraph.lines().map(line => model.unpadded(line)))
 }
 

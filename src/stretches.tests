@@ -1,6 +1,7 @@
 import ./folding
 import ./generated
 import ./listing
+import ./meter { meter_of }
 import ./model { Model }
 import ./samples { Script }
 
@@ -9,9 +10,7 @@ test "stretches cover the whole trace and its charge, and neighbors differ" (scr
   var timeline = Timeline.open(bytes), stretches = List<Stretch>()
   each_stretch(edit timeline, Window {}, stretch => stretches.push(stretch))
 
-  var again = Timeline.open(bytes), meter = Meter(again.header())
-  while again.next() is some(event) { meter.apply(event) }
-
+  meter = meter_of(bytes)
   var now = 0
   for place, stretch in stretches {
     expect stretch.from == now and stretch.until > now

@@ -2,7 +2,7 @@ import ./generated
 import ./model { Model }
 import ./timeline { Timeline }
 
-fn survey_of(bytes: [u8], window: Window) -> Survey {
+pub fn survey_of(bytes: [u8], window: Window) -> Survey {
   var timeline = Timeline.open(bytes), survey = Survey(timeline.header(), window)
   while timeline.next() is some(event) { survey.apply(event) }
   survey

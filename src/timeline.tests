@@ -22,7 +22,7 @@ test "a good end record doesn't undo the damage before it" {
   }
 }
 
-fn passes_for_whole(bytes: [u8]) -> Bool {
+pub fn passes_for_whole(bytes: [u8]) -> Bool {
   var timeline = Timeline.open(bytes) catch _ { return false }
   while timeline.next() is not none {}
   timeline.damage is none
