@@ -1,5 +1,5 @@
 import random
-import ./generated
+import ./generated { for_each_window }
 import ./ledger { Cause }
 import ./model { Model, ModelStretch }
 import ./stretches { Use }
@@ -93,20 +93,20 @@ fn expected_line(stretches: [ModelStretch]) -> Text {
 test "each printed line has the model's times, charge, names and count" (seed: u64) {
   recording = generated.recording(seed)
   bytes = recording.trace()
-  for window in [Window {}] + generated.windows(bytes, seed) {
+  for_each_window(bytes, seed, window => {
     expected = Model.of(recording, window)
-    for minimum in minimums(expected.stretches, seed) {
+    for minimum in [0] + minimums(expected.stretches, seed) {
       expect lines_of(bytes, window, minimum)
           .map(line => model.unpadded(listing.stretch_line(line)))
         == expected.lines(minimum).map(stretches => expected_line(stretches))
     }
-  }
+  })
 }
 
 test "the lines add up to the report's time and charge, and to the lost part of each" (seed: u64) {
   recording = generated.recording(seed)
   (bytes, whole) = (recording.trace(), Model.of(recording))
-  for window in [Window {}] + generated.windows(bytes, seed) {
+  for_each_window(bytes, seed, window => {
     usage = survey_of(bytes, window).usage()
     for minimum in [0] + minimums(whole.stretches, seed) {
       lines = lines_of(bytes, window, minimum)
@@ -119,13 +119,13 @@ test "the lines add up to the report's time and charge, and to the lost part of 
       expect lost.sum(span => span.until - span.from) == usage.lost_time
       expect lost.sum(span => span.charge) == usage.ledger.lost
     }
-  }
+  })
 }
 
 test "no line hides --min or more in a row" (seed: u64) {
   recording = generated.recording(seed)
   bytes = recording.trace()
-  for window in [Window {}] + generated.windows(bytes, seed) {
+  for_each_window(bytes, seed, window => {
     stretches = Model.of(recording, window).stretches
     for minimum in minimums(stretches, seed) {
       for line in lines_of(bytes, window, minimum) {
@@ -138,5 +138,5 @@ test "no line hides --min or more in a row" (seed: u64) {
         }
       }
     }
-  }
+  })
 }

@@ -104,6 +104,12 @@ pub fn windows(bytes: [u8], seed: u64) -> List<Window> {
   })
 }
 
+// Checks the whole trace, and then some windows.
+pub fn for_each_window(bytes: [u8], seed: u64, check: fn(Window)) {
+  check(Window {})
+  for window in windows(bytes, seed) { check(window) }
+}
+
 test "the first hundred seeds use every component, feature and slot" {
   var components = Set<Int>(), features = Set<Int>(), slots = Set<Int>()
   for seed in 0..100 {

@@ -1,4 +1,4 @@
-import ./generated
+import ./generated { for_each_window }
 import ./model { Model }
 import ./requests { Leak }
 import ./samples { Recording, Step }
@@ -12,12 +12,6 @@ fn paragraphs(bytes: [u8], window: Window) -> List<List<Text>> {
   (labels, is_damaged) = (Labels(Timeline.open(bytes).header()), not passes_for_whole(bytes))
   text = report(labels, survey_of(bytes, window), is_damaged, shows_window: window != Window {})
   text.split_text("\n\n").map(paragraph => paragraph.lines().map(line => model.unpadded(line)))
-}
-
-// Checks the whole trace, and then some windows.
-fn for_each_window(recording: Recording, seed: u64, check: fn(Window)) {
-  check(Window {})
-  for window in generated.windows(recording.trace(), seed) { check(window) }
 }
 
 fn expect_charges(recording: Recording, window: Window) {
@@ -58,7 +52,7 @@ fn expect_charges(recording: Recording, window: Window) {
 
 test "each charge is printed beside its own name, at its own rank" (seed: u64) {
   recording = generated.recording(seed)
-  for_each_window(recording, seed, window => expect_charges(recording, window))
+  for_each_window(recording.trace(), seed, window => expect_charges(recording, window))
 }
 
 test "no word of the report can name a feature so that two rows print alike" {
@@ -102,8 +96,9 @@ fn expect_requests(paragraph: [Text], title: Str, expected: Model, all: [Leak], 
 
 test "every request that was never released is printed, and no other" (seed: u64) {
   recording = generated.recording(seed)
-  for_each_window(recording, seed, window => {
-    (expected, printed) = (Model.of(recording, window), paragraphs(recording.trace(), window))
+  bytes = recording.trace()
+  for_each_window(bytes, seed, window => {
+    (expected, printed) = (Model.of(recording, window), paragraphs(bytes, window))
     leaks = expected.listed_leaks()
     expect_requests(printed[2], "Requests never released", expected, leaks, "the trace's end")
     expect printed[3] == [
@@ -117,7 +112,7 @@ test "without its end, a trace still blames reused slots, and lists what's open 
   var recording = generated.recording(seed)
   recording.steps.push(Step { wait: 0, action: :tick })  // No time is left for the end record.
   bytes = recording.trace()
-  for_each_window(recording, seed, window => {
+  for_each_window(bytes, seed, window => {
     (expected, printed) = (Model.of(recording, window), paragraphs(bytes[..bytes.size - 1], window))
     reused = expected.listed_leaks().filter(leak => leak.reason is :slot_reused)
     expect_requests(printed[2], "Requests never released", expected, reused, "the trace's end")

@@ -1,8 +1,4 @@
-import ./folding
-import ./generated
-import ./listing
 import ./meter { meter_of }
-import ./model { Model }
 import ./samples { Script }
 
 test "stretches cover the whole trace and its charge, and neighbors differ" (script: Script) {
@@ -23,20 +19,4 @@ test "stretches cover the whole trace and its charge, and neighbors differ" (scr
   lost = stretches.filter(stretch => stretch.activity is :lost)
   expect lost.sum(stretch => stretch.charge) == meter.ledger.lost
   expect lost.sum(stretch => stretch.until - stretch.from) == meter.lost_time
-}
-
-test "each printed stretch has the model's times, charge and names" (seed: u64) {
-  recording = generated.recording(seed)
-  bytes = recording.trace()
-  for window in [Window {}] + generated.windows(bytes, seed) {
-    var timeline = Timeline.open(bytes), lines = List<Text>()
-    folding.each_line(edit timeline, window, 0, line => lines.push(listing.stretch_line(line)))
-
-    expected = Model.of(recording, window).stretches.map(stretch => {
-      times = "{model.seconds(stretch.from)} {model.seconds(stretch.until)}"
-      "{times} {model.picocoulombs(stretch.charge)} {stretch.responsible}"
-    })
-
-    expect lines.map(line => model.unpadded(line)) == expected
-  }
 }
