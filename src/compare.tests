@@ -39,7 +39,7 @@ test "the readers agree on a trace with any one byte changed" {
 }
 
 test "the readers agree on any bytes after a header" (records: List<u8>) {
-  expect compare(concat([samples.write([])[..samples.header_size], records])) is :same(_, _)
+  expect compare(samples.with_records(samples.header(), records)) is :same(_, _)
 }
 
 test "a record that differs is shown as each reader has it" {

@@ -5,6 +5,7 @@ import ./listing
 import ./model { Model }
 import ./samples { Recording }
 import ./survey { survey_of }
+import ./trace { Header }
 
 fn periods_of(bytes: [u8], window: Window, length: Length) -> List<Usage> {
   var timeline = Timeline.open(bytes), periods = List<Usage>()
@@ -55,10 +56,8 @@ test "periods fill the window, and each agrees with the report and the model" (s
 }
 
 test "a period can reach the last time that can be counted" {
-  forever: List<u8> = [0xc0, 255, 255, 255, 255, 255, 255, 255, 255, 127, 0xc1, 0]
-  var header = samples.header()
-  header.slow_hz = 1_000_000
-  (bytes, last) = (samples.with_records(header, forever), Int.max_value())
+  header = Header { ..samples.header(), slow_hz: 1_000_000 }
+  (bytes, last) = (samples.with_records(header, samples.forever), Int.max_value())
   periods = periods_of(bytes, Window { from: 5 }, last - 7)
   expect periods.map(period => (period.from, period.until)) == [(5, last - 2), (last - 2, last)]
   expect periods_of(bytes, Window { from: last }, last).is_empty()

@@ -39,11 +39,14 @@ pub fn write(steps: [Step], buffer_size: u16 = 60_000) -> List<u8> {
   Recording { header: header(), steps, buffer_size }.trace()
 }
 
-// A trace whose records are written by hand.
+// A trace whose records are given as bytes. If the bytes don't matter, use handwritten.tests.
 pub fn with_records(watch: Header, records: [u8]) -> List<u8> {
   var writer = Writer.open(watch, 0)
   concat([writer.run([]), records])
 }
+
+// The records of a tick that comes after the most ticks that a number holds, and then of the end.
+pub const forever: List<u8> = [0xc0, 255, 255, 255, 255, 255, 255, 255, 255, 127, 0xc1, 0]
 
 // Generated steps use few values, so that requests often overlap and slots are used again.
 pub type Few = Int where 0 <= it < 3
@@ -117,7 +120,7 @@ pub table BadRecord    | bytes: [u8]     | problem: Problem {
   unlisted_in_overflow | [0xc2, 0, 0, 0, 1, 16, 0, 0, 0, 0, 0, 0, 0, 0, 0, 0, 0] | :unlisted
 }
 
-pub fn BadRecord.trace(self) -> List<u8> { concat([write([])[..header_size], @bytes]) }
+pub fn BadRecord.trace(self) -> List<u8> { with_records(header(), @bytes) }
 pub fn BadRecord.damage(self) -> Damage { Damage { offset: header_size, problem: @problem } }
 
 // Bytes to write over part of a good header, and the problem that it then has.

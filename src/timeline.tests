@@ -13,8 +13,7 @@ test "every record that the old reader finds becomes an event, in order" (seed: 
 }
 
 test "a good end record doesn't undo the damage before it" {
-  forever: List<u8> = [0xc0, 255, 255, 255, 255, 255, 255, 255, 255, 127]
-  bytes = concat([samples.write([])[..samples.header_size], forever, [0xc1, 0]])
+  bytes = samples.with_records(samples.header(), samples.forever)
   var timeline = Timeline.open(bytes)
   for _ in 0..3 {
     expect timeline.next() is none

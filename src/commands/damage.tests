@@ -4,12 +4,11 @@ import system { Disk, Fs }
 import server/scenarios { CommandResult, run_command, write_file }
 import /src/generated
 import /src/main { with_trace }
-import /src/samples { Recording }
+import /src/samples
 import /src/trace { Header }
 
 test "a file that isn't a trace, or whose time can't be counted, is refused" with scenarios {
-  forever: List<u8> = [0xc0, 255, 255, 255, 255, 255, 255, 255, 255, 127, 0xc1, 0]
-  with_trace(concat([samples.write([])[..samples.header_size], forever]), () => {
+  with_trace(samples.with_records(samples.header(), samples.forever), () => {
     expect run_command("events trace") == CommandResult {
       exit_code: 1,
       stderr: "watchtrace: byte 73: the trace lasts over 292,000 years\n",
@@ -25,10 +24,9 @@ test "a file that isn't a trace, or whose time can't be counted, is refused" wit
 
 test "a trace of 68 years isn't said to last 292,000" with scenarios {
   header = Header { ..samples.header(), slow_hz: 0xffff_ffff }
-  start = Recording { header, steps: [], buffer_size: 0 }.trace()[..samples.header_size]
   tick: List<u8> = [0xc0, 128, 128, 128, 128, 128, 128, 128, 128, 64]  // 2^62 ticks
   stdout = "1073741824.250000  tick\n2147483648.500000  tick\n2147483648.500000  end\n"
-  with_trace(concat([start, tick, tick, [0xc1, 0]]), () => {
+  with_trace(samples.with_records(header, concat([tick, tick, [0xc1, 0]])), () => {
     expect run_command("events trace") == CommandResult { stdout }
   })
 }
