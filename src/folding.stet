@@ -1,7 +1,8 @@
-// Folds brief stretches into the line before, so that the long ones stand out.
+// Gives each stretch its `responsible` text, and folds the brief ones into the line before, so that
+// the long ones stand out.
 import ./clocks { Time }
 import ./labels { Labels }
-import ./listing
+import ./ledger { Cause }
 import ./stretches { Activity, Stretch }
 import ./timeline { Timeline }
 import ./trace { FeatureId }
@@ -13,6 +14,27 @@ pub data Line {
   responsible: Text,
   shown_until: Time,     // The end of the latest stretch that has this text.
   brief_count: Int = 0,  // How many of the stretches have another text.
+}
+
+fn cause_text(labels: Labels, cause: Cause) -> Text {
+  match cause {
+    :held(holders) => holders.map(feature => labels.features[feature]).join(", ")
+    :idle => "idle"
+    :unrequested => "unknown (no request)"
+    :lost => "unknown (lost to overflow)"
+  }
+}
+
+fn responsible_text(labels: Labels, activity: Activity) -> Text {
+  match activity {
+    :lost => cause_text(labels, :lost)
+    :known([]) => cause_text(labels, :idle)
+    :known(uses) => uses
+      .map(use => {
+        "{labels.components[use.component]} at {use.level}: {cause_text(labels, use.cause)}"
+      })
+      .join("; ")
+  }
 }
 
 fn names(activity: Activity, feature: FeatureId) -> Bool {
@@ -43,10 +65,10 @@ fn may_hide(shown: Activity, hidden: Activity) -> Bool {
 fn Line.takes_in(self, stretch: Stretch, responsible: Str, minimum: Time) -> Bool {
   // Odd names can give two neighbors the same text, and a minimum of 0 leaves even those apart.
   if minimum == 0 { return false }
+  if responsible == @responsible { return true }
 
-  // It has to be brief together with all that the line has hidden just before it.
-  is_brief = stretch.until - @shown_until < minimum
-  responsible == @responsible or (is_brief and may_hide(@span.activity, stretch.activity))
+  hidden_in_a_row = stretch.until - @shown_until
+  hidden_in_a_row < minimum and may_hide(@span.activity, stretch.activity)
 }
 
 spec fn charge_of(line: Line?) -> Int {
@@ -125,7 +147,7 @@ pub fn each_line<E>(
   labels = Labels(timeline.header())
   var growing: Line? = none
   stretches.each_stretch(edit timeline, window, stretch => {
-    responsible = listing.responsible_text(labels, stretch.activity)
+    responsible = responsible_text(labels, stretch.activity)
     if fold(edit growing, stretch, responsible, minimum) is some(ended) { visit(ended) }
   })
 

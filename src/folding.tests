@@ -1,6 +1,6 @@
 import random
 import ./generated { for_each_window }
-import ./ledger { Cause }
+import ./listing
 import ./model { Model, ModelStretch }
 import ./stretches { Use }
 import ./survey { survey_of }

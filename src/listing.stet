@@ -2,10 +2,8 @@
 import ./clocks { Event, Time }
 import ./folding { Line }
 import ./labels { Labels }
-import ./ledger { Cause }
 import ./meter { Usage }
 import ./report
-import ./stretches { Activity }
 import ./trace { Overflow }
 import ./units { average_microamps, picocoulombs, seconds }
 import ./watch_state { WatchState }
@@ -48,27 +46,6 @@ fn stretch_columns(from: Str, until: Str, charge: Str, responsible: Str) -> Text
 
 pub fn stretch_heading() -> Text {
   stretch_columns("from (s)", "until (s)", "picocoulombs", "responsible")
-}
-
-fn cause_text(labels: Labels, cause: Cause) -> Text {
-  match cause {
-    :held(holders) => holders.map(feature => labels.features[feature]).join(", ")
-    :idle => "idle"
-    :unrequested => "unknown (no request)"
-    :lost => "unknown (lost to overflow)"
-  }
-}
-
-pub fn responsible_text(labels: Labels, activity: Activity) -> Text {
-  match activity {
-    :lost => cause_text(labels, :lost)
-    :known([]) => cause_text(labels, :idle)
-    :known(uses) => uses
-      .map(use => {
-        "{labels.components[use.component]} at {use.level}: {cause_text(labels, use.cause)}"
-      })
-      .join("; ")
-  }
 }
 
 pub fn stretch_line(line: Line) -> Text {
