@@ -2,6 +2,7 @@
 import ./clocks { Event, Time }
 import ./folding { Line }
 import ./labels { Labels }
+import ./ledger { Charge }
 import ./meter { Usage }
 import ./report
 import ./trace { Overflow }
@@ -39,42 +40,39 @@ pub fn event_line(labels: Labels, before: WatchState, event: Event) -> Text {
   "{seconds(event.at).pad_start(time_width)}  {what}\n"
 }
 
-fn stretch_columns(from: Str, until: Str, charge: Str, responsible: Str) -> Text {
-  times = "{from.pad_start(time_width)}  {until.pad_start(time_width)}"
-  "{times}  {charge.pad_start(charge_width)}  {responsible}\n"
+// The columns that a stretch's line and a period's both begin with.
+fn span_columns(from: Str, until: Str, charge: Str) -> Text {
+  "{from.pad_start(time_width)}  {until.pad_start(time_width)}  {charge.pad_start(charge_width)}"
 }
 
-pub fn stretch_heading() -> Text {
-  stretch_columns("from (s)", "until (s)", "picocoulombs", "responsible")
+fn span_heading() -> Text { span_columns("from (s)", "until (s)", "picocoulombs") }
+
+fn span_text(from: Time, until: Time, charge: Charge) -> Text {
+  span_columns(seconds(from), seconds(until), picocoulombs(charge))
 }
+
+pub fn stretch_heading() -> Text { "{span_heading()}  responsible\n" }
 
 pub fn stretch_line(line: Line) -> Text {
-  (from, until) = (seconds(line.span.from), seconds(line.span.until))
-  charge = picocoulombs(line.span.charge)
-  if line.brief_count == 0 {
-    return stretch_columns(from, until, charge, line.responsible)
-  }
-
-  stretch_columns(from, until, charge, "{line.responsible} (+{line.brief_count} brief)")
+  span = span_text(line.span.from, line.span.until, line.span.charge)
+  if line.brief_count == 0 { return "{span}  {line.responsible}\n" }
+  "{span}  {line.responsible} (+{line.brief_count} brief)\n"
 }
 
-// The columns that a period has in place of a stretch's last.
-fn period_columns(current: Str, lost: Str, cause: Str) -> Text {
-  "{current.pad_start(current_width)}  {lost.pad_start(time_width)}  {cause}"
+fn period_columns(span: Str, current: Str, lost: Str, cause: Str) -> Text {
+  "{span}  {current.pad_start(current_width)}  {lost.pad_start(time_width)}  {cause}\n"
 }
 
 pub fn period_heading() -> Text {
-  rest = period_columns("microamperes", "lost (s)", "largest cause")
-  stretch_columns("from (s)", "until (s)", "picocoulombs", rest)
+  period_columns(span_heading(), "microamperes", "lost (s)", "largest cause")
 }
 
 pub fn period_line(labels: Labels, period: Usage) -> Text {
   total = period.ledger.total
-  rest = period_columns(
+  period_columns(
+    span_text(period.from, period.until, total),
     average_microamps(total, period.until - period.from),
     seconds(period.lost_time),
     report.largest_cause(labels, period.ledger) else "-",
   )
-
-  stretch_columns(seconds(period.from), seconds(period.until), picocoulombs(total), rest)
 }
