@@ -8,8 +8,11 @@ pub type Labels { pub readonly features: List<Text>, pub readonly components: Li
   // No feature prints like idle use or like the total.
   claim every label in @features { label != "idle" and label != "total" }
 
-// The report has rows with these names among the features' own.
-const row_names: List<Text> = ["idle", "total"]
+// The report has rows with these names among the features' own, so no feature may print like one.
+// Its other rows have a space in their names, which no feature's name has.
+pub const idle_row = "idle"
+pub const total_row = "total"
+const row_names: List<Text> = [idle_row, total_row]
 
 // Whether each label is its name, with its number just if that name is reserved or shared.
 spec fn are_labels_of(labels: [Text], names: [Text], reserved: [Text]) -> Bool {

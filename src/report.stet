@@ -1,7 +1,7 @@
 // Ranks the features by charge, and lists the requests that were never released.
 import unicode
 import ./clocks { Time }
-import ./labels { Labels }
+import ./labels { Labels, idle_row, total_row }
 import ./ledger { Charge, Ledger }
 import ./requests { Leak, Request }
 import ./survey { Survey }
@@ -9,6 +9,7 @@ import ./trace { ComponentId, FeatureId, Slot }
 import ./units { milliamp_hours, percent, picocoulombs, seconds }
 import ./window { Window }
 
+// A row whose name is one word could be taken for a feature's, so labels.stet has to reserve it.
 data Row { name: Str, charge: Charge }
 
 // The features, costliest first, and then the other causes.
@@ -32,7 +33,7 @@ fn rows_of(labels: Labels, ledger: Ledger) -> List<Row> {
   }
 
   rows.sort_by(row => -row.charge)
-  rows.push(Row { name: "idle", charge: ledger.idle })
+  rows.push(Row { name: idle_row, charge: ledger.idle })
   rows.push(Row { name: "unknown: on with no request", charge: ledger.unrequested })
   rows.push(Row { name: "unknown: lost to overflow", charge: ledger.lost })
   rows
@@ -50,7 +51,7 @@ pub fn largest_cause(labels: Labels, ledger: Ledger) -> Str? {
 
 fn charge_table(labels: Labels, ledger: Ledger) -> Text {
   var cells: List<List<Text>> = [["rank", "cause", "picocoulombs", "mAh", "share"]]
-  for place, row in rows_of(labels, ledger) + [Row { name: "total", charge: ledger.total }] {
+  for place, row in rows_of(labels, ledger) + [Row { name: total_row, charge: ledger.total }] {
     cells.push([
       if place < ledger.features.size { "{place + 1}" } else { "" },
       row.name,
