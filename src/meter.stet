@@ -1,11 +1,15 @@
 // Estimates the charge that the watch used between events, and decides who is responsible for it.
 import ./clocks { Event, Time }
 import ./ledger { Cause, Charge, Ledger, share_of }
-import ./requests { Request, Requests, holders_of, is_begun_by, is_ended_by }
+import ./requests { Request, Requests, holders_of }
 import ./trace { ComponentId, FeatureId, Header, Level, level_set_by }
 
 // One component, and the level that it was last known to be at.
 pub data Load { microamps: [u32; 4], level: Level = trace.resting }
+
+fn Load.charge_at(self, level: Level, duration: Time) -> Charge {
+  i128(@microamps[level]) * duration
+}
 
 pub type Meter {
   pub readonly loads: List<Load>,
@@ -157,51 +161,32 @@ pub fn Meter.cause(self, component: ComponentId) -> Cause {
 pub fn Meter.apply(edit self, event: Event) {
   require event.at >= @now
   claim @now == event.until
-  claim @ledger.total
-    == old @ledger.total
-      + current_of(old @loads) * (event.at - old @now)
-      + (@ledger.lost - old @ledger.lost)
+
+  // Each account gains just what's due. This is the whole rule for charge.
+  claim @ledger.features.size == old @ledger.features.size
+  claim every account: Account {
+    @amount(account) == (old self).amount(account) + (old self).due(account, event.until, event)
+  }
 
   // Only a feature with an open request is charged. No request begins or ends between two events.
-  claim @ledger.features.size == old @ledger.features.size
   claim every feature in 0..@ledger.features.size {
     @ledger.features[feature] == (old @ledger.features)[feature]
       or holds_something_on(feature, old @requests, old @loads)
   }
 
-  // A feature pays exactly its share of each component that it holds, and none of an overflow.
-  claim every feature in 0..@ledger.features.size {
-    @ledger.features[feature]
-      == (old @ledger.features)[feature]
-        + owed(feature, old @requests.open, old @loads, event.at - old @now)
-  }
+  // All of an overflow's time is marked lost, and nothing else is.
+  spec length = event.until - event.at
+  claim @lost_time == old @lost_time + length
 
-  claim @ledger.idle == old @ledger.idle + resting_current_of(old @loads) * (event.at - old @now)
-  claim every account: Account {
-    @amount(account) == (old self).amount(account) + (old self).due(account, event.until, event)
-  }
+  // The processor is never costed as on for time that it slept, even in an overflow.
+  spec cpu = (old @loads)[0]
+  spec highest_current = cpu.microamps.max() else 0
+  spec lost_by_others = current_of((old @loads)[1..]) * length
+  claim @ledger.lost - old @ledger.lost - lost_by_others
+    <= cpu.microamps[0] * event.asleep + highest_current * (length - event.asleep)
 
   // Every event reaches the requests, so all that's claimed of them holds here too.
   claim @requests == requests_after(old @requests, event)
-  claim every request in @requests.open {
-    is_begun_by(request, event)
-      or ((old @requests.open).has(request) and not is_ended_by(request, event.change))
-  }
-
-  // All of an overflow's time is marked lost, with all of its charge, and nothing else is.
-  claim @lost_time == old @lost_time + (event.until - event.at)
-  spec cpu = (old @loads)[0]
-  spec running = event.until - event.at - event.asleep
-  spec lost_by_others = current_of((old @loads)[1..]) * (event.until - event.at)
-  claim @ledger.lost - old @ledger.lost
-    == lost_by_others
-      + cpu.microamps[0] * event.asleep
-      + cpu.microamps[if cpu.level == 0 { 1 } else { cpu.level }] * running
-
-  // The processor is never costed as on for time that it slept, even in an overflow.
-  spec highest_current = cpu.microamps.max() else 0
-  claim @ledger.lost - old @ledger.lost - lost_by_others
-    <= cpu.microamps[0] * event.asleep + highest_current * running
 
   // A component keeps its currents, and its level until a change gives it another.
   claim @loads.size == old @loads.size
@@ -210,23 +195,19 @@ pub fn Meter.apply(edit self, event: Event) {
       and @loads[component].level == (level_set_by(event.change, component) else load.level)
   }
 
-  @charge_for(event.at - @now, is_lost: false)
+  @charge_known_time(event.at - @now)
   match event.change {
     :level(component, level) => @loads[component].level = level
     :overflow(overflow) => {
-      // The record says how long the processor ran, but not at which level.
-      @loads[trace.processor].level = max(@loads[trace.processor].level, 1)
-      @charge_for(event.until - event.at - event.asleep, is_lost: true)
-      @loads[trace.processor].level = trace.resting
-      @charge_for(event.asleep, is_lost: true)
-
+      running = event.until - event.at - event.asleep
+      @ledger.book(@lost_charge(running, event.asleep), :lost)
       @lost_time += event.until - event.at
       for component, edit load in @loads { load.level = overflow.level_of(component) }
     }
     :acquire(_, _, _) | :release(_) | :tick | :end => {}
   }
 
-  prove @ledger.lost - old @ledger.lost == estimate_of(old @loads, event, event.until - event.at)
+  prove @ledger.lost - old @ledger.lost == estimate_of(old @loads, event, length)
   @requests.apply(event)
   @now = event.until
 }
@@ -258,34 +239,42 @@ fn cut_short(event: Event, time: Time) -> Event {
   Event { ..event, until: time, asleep: so_far - running }
 }
 
-fn Meter.charge_for(edit self, duration: Time, is_lost: Bool) {
+// Charges each component's cause for a time in which nothing changes.
+fn Meter.charge_known_time(edit self, duration: Time) {
   claim @ledger.total == old @ledger.total + current_of(@loads) * duration
-  claim @ledger.lost == old @ledger.lost + if is_lost { current_of(@loads) * duration } else { 0 }
-  claim @ledger.idle
-    == old @ledger.idle + if is_lost { 0 } else { resting_current_of(@loads) * duration }
+  claim @ledger.lost == old @ledger.lost
+  claim @ledger.idle == old @ledger.idle + resting_current_of(@loads) * duration
   claim @ledger.unrequested
-    == old @ledger.unrequested
-      + if is_lost { 0 } else { unrequested_current_of(@loads, @requests.open) * duration }
+    == old @ledger.unrequested + unrequested_current_of(@loads, @requests.open) * duration
   claim @ledger.features.size == old @ledger.features.size
   claim every feature in 0..@ledger.features.size {
-    @ledger.features[feature] == (old @ledger.features)[feature]
-      or (not is_lost and holds_something_on(feature, @requests, @loads))
-  }
-
-  claim every feature in 0..@ledger.features.size {
     @ledger.features[feature]
-      == (old @ledger.features)[feature]
-        + if is_lost { 0 } else { owed(feature, @requests.open, @loads, duration) }
+      == (old @ledger.features)[feature] + owed(feature, @requests.open, @loads, duration)
   }
 
   for component, load in @loads {
     invariant every feature in 0..@ledger.features.size {
       @ledger.features[feature]
         == (old @ledger.features)[feature]
-          + if is_lost { 0 } else { owed(feature, @requests.open, @loads[..component], duration) }
+          + owed(feature, @requests.open, @loads[..component], duration)
     }
 
-    charge = Charge(i128(load.microamps[load.level]) * duration)
-    @ledger.book(charge, if is_lost { :lost } else { @cause(component) })
+    @ledger.book(load.charge_at(load.level, duration), @cause(component))
   }
+}
+
+// Estimates an overflow's charge from the last known levels.
+fn Meter.lost_charge(self, running: Time, asleep: Time) -> Charge {
+  spec cpu = @loads[0]
+  claim result
+    == current_of(@loads[1..]) * (running + asleep)
+      + cpu.microamps[0] * asleep
+      + cpu.microamps[if cpu.level == 0 { 1 } else { cpu.level }] * running
+
+  // The record says how long the processor ran, but not at which level.
+  processor = @loads[trace.processor]
+  var charge = processor.charge_at(max(processor.level, 1), running)
+  charge += processor.charge_at(trace.resting, asleep)
+  for other in @loads[1..] { charge += other.charge_at(other.level, running + asleep) }
+  charge
 }
