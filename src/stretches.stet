@@ -3,6 +3,7 @@ import ./clocks { Event, Time }
 import ./ledger { Cause, Charge }
 import ./meter { Meter, is_cause_of }
 import ./requests { holders_of }
+import ./survey { Survey }
 import ./timeline { Timeline }
 import ./trace { ComponentId, Level }
 import ./window { Window }
@@ -43,46 +44,57 @@ fn uses_of(meter: Meter) -> List<Use> {
   uses
 }
 
-// Applies the event. Returns all the charge between these two times, and the lost part of it.
-fn charge_between(edit meter: Meter, event: Event, from: Time, until: Time) -> (Charge, Charge) {
-  (now, total_before, lost_before) = (meter.now, meter.ledger.total, meter.ledger.lost)
-  if from < until and (now < from or until < event.until) {
-    part = meter.usage_until(until, event).since(meter.usage_until(from, event)).ledger
-    meter.apply(event)
-    return (part.total, part.lost)
-  }
+// The window's part of the time before an event, and of the time that the event lost.
+data Pieces { known: Stretch?, lost: Stretch? }
 
-  // Nearly every event is wholly in the window or out of it, and needs no copy of the ledger.
-  meter.apply(event)
-  if from == until { return (0, 0) }
-  (meter.ledger.total - total_before, meter.ledger.lost - lost_before)
+fn piece_of(from: Time, until: Time, charge: Charge, take activity: Activity) -> Stretch? {
+  if from < until { Stretch { from, until, charge, activity } } else { none }
 }
 
-// Applies the event. Returns the piece of time before it, and the piece that it lost, if any.
-// Both are cut to the window.
-fn pieces_of(edit meter: Meter, event: Event, window: Window) -> (Stretch, Stretch) {
-  claim result.0.from == window.clamp(old meter.now) and result.0.until == window.clamp(event.at)
-  claim result.0.activity is :known(uses) and describes(uses, old meter)
-  claim result.1.from == window.clamp(event.at) and result.1.until == window.clamp(event.until)
-  claim result.1.activity is :lost
-  claim if window.from <= old meter.now and event.until <= window.end() {
-    result.1.charge == meter.ledger.lost - old meter.ledger.lost
-      and result.0.charge + result.1.charge == meter.ledger.total - old meter.ledger.total
+// Whether the piece has just this time and charge. Where there's no time, there's no piece.
+spec fn has_span(piece: Stretch?, from: Int, until: Int, charge: Int) -> Bool {
+  found = piece else return from == until and charge == 0
+  from < until and found.from == from and found.until == until and found.charge == charge
+}
+
+spec fn known_charge(survey: Survey) -> Int { survey.amount(:total) - survey.amount(:lost) }
+
+// Moves the survey on to the event's end, and returns the time that it passed.
+fn advance(edit survey: Survey, event: Event) -> Pieces {
+  spec before = old survey
+  claim survey.meter.now == event.until and survey.window == before.window
+  claim if result.known is some(piece) {
+    piece.activity is :known(uses) and describes(uses, before.meter)
   }
 
-  claim meter.now == event.until
+  claim if result.lost is some(piece) { piece.activity is :lost }
 
-  (from, at, until) = (window.clamp(meter.now), window.clamp(event.at), window.clamp(event.until))
-  activity = Activity.known(uses_of(meter))
-  (charge, lost_charge) = charge_between(edit meter, event, from, until)
-  known = Stretch { from, until: at, charge: charge - lost_charge, activity }
-  lost = Stretch { from: at, until, charge: lost_charge, activity: :lost }
-  (known, lost)
+  // The pieces have just the time and the charge that the window gains, wherever its edges fall.
+  spec start = before.window.clamp(before.meter.now)
+  spec middle = before.window.clamp(event.at)
+  spec end = before.window.clamp(event.until)
+  claim has_span(result.known, start, middle, known_charge(survey) - known_charge(before))
+  claim has_span(result.lost, middle, end, survey.amount(:lost) - before.amount(:lost))
+
+  window = survey.window
+  from = window.clamp(survey.meter.now)
+  (at, until) = (window.clamp(event.at), window.clamp(event.until))
+
+  // Many events have no time before them in the window, and listing the uses is slow.
+  uses: List<Use> = if from < at { uses_of(survey.meter) } else { [] }
+
+  earlier = survey.totals()
+  survey.apply(event)
+  later = survey.totals()
+  Pieces {
+    known: piece_of(from, at, later.known - earlier.known, :known(uses)),
+    lost: piece_of(at, until, later.lost - earlier.lost, :lost),
+  }
 }
 
 // Adds a piece to the growing stretch. If the activity is new, returns the stretch that it ends.
-fn extend(edit growing: Stretch?, take piece: Stretch) -> Stretch? {
-  if piece.from == piece.until { return none }
+fn extend(edit growing: Stretch?, take next: Stretch?) -> Stretch? {
+  piece = try take next
   if edit growing is some(stretch) and stretch.activity == piece.activity {
     stretch.until = piece.until
     stretch.charge += piece.charge
@@ -97,11 +109,15 @@ fn emit<E>(stretch: Stretch, visit: fn(Stretch) fails E) { visit(stretch) }
 
 // Whether a stretch has the activity of every piece so far that it shares any time with.
 spec fn is_true_to_pieces(stretch: Stretch) -> Bool {
-  every pieces_of(_, _, _) returned pieces { agree(stretch, pieces.0) and agree(stretch, pieces.1) }
+  every advance(_, _) returned pieces {
+    agree(stretch, pieces.known) and agree(stretch, pieces.lost)
+  }
 }
 
-spec fn agree(a: Stretch, b: Stretch) -> Bool {
-  a.activity == b.activity or min(a.until, b.until) <= max(a.from, b.from)
+spec fn agree(stretch: Stretch, piece: Stretch?) -> Bool {
+  other = piece else return true
+  stretch.activity == other.activity
+    or min(stretch.until, other.until) <= max(stretch.from, other.from)
 }
 
 // Whether the stretches so far end at this time.
@@ -117,38 +133,38 @@ pub fn each_stretch<E>(edit timeline: Timeline, window: Window, visit: fn(Stretc
   }
 
   claim before emit(stretch, _) {
-    last pieces_of(_, event, _) returned _
-      and stretch.from < stretch.until <= window.clamp(event.until)
+    last advance(_, event) returned _ and stretch.from < stretch.until <= window.clamp(event.until)
   }
 
   // Every event is used once, in order, and the stretches reach the last's end or the window's.
-  claim before pieces_of(_, event, _) { last Timeline.next returned next and next == event }
-  claim before pieces_of(_, _, _) { Timeline.next.calls.size == pieces_of.calls.size + 1 }
-  claim if succeeds { Timeline.next.calls.size == pieces_of.calls.size + 1 }
+  claim before advance(_, event) { last Timeline.next returned next and next == event }
+  claim before advance(_, _) { Timeline.next.calls.size == advance.calls.size + 1 }
+  claim if succeeds { Timeline.next.calls.size == advance.calls.size + 1 }
   claim if succeeds {
-    pieces_of never called
-      or (last pieces_of(_, event, _) returned _
-        and is_emitted_until(window, window.clamp(event.until)))
+    advance never called
+      or (last advance(_, event) returned _ and is_emitted_until(window, window.clamp(event.until)))
   }
 
-  var meter = Meter(timeline.header()), growing: Stretch? = none
+  var survey = Survey(timeline.header(), window), growing: Stretch? = none
   while timeline.next() is some(event) {
-    invariant every pieces_of(_, _, _) returned pieces {
-      pieces.0.until <= window.clamp(meter.now) and pieces.1.until <= window.clamp(meter.now)
+    invariant survey.window == window
+    invariant every advance(_, _) returned pieces {
+      (pieces.known?.until else 0) <= window.clamp(survey.meter.now)
+        and (pieces.lost?.until else 0) <= window.clamp(survey.meter.now)
     }
 
-    invariant (pieces_of never called and meter.now == 0)
-      or (last pieces_of(_, latest, _) returned _ and latest.until == meter.now)
+    invariant (advance never called and survey.meter.now == 0)
+      or (last advance(_, latest) returned _ and latest.until == survey.meter.now)
     invariant if growing is some(stretch) {
       is_true_to_pieces(stretch)
         and is_emitted_until(window, stretch.from)
         and stretch.from < stretch.until
-        and stretch.until == window.clamp(meter.now)
+        and stretch.until == window.clamp(survey.meter.now)
     } else {
-      is_emitted_until(window, window.clamp(meter.now))
+      is_emitted_until(window, window.clamp(survey.meter.now))
     }
 
-    (known, lost) = pieces_of(edit meter, event, window)
+    Pieces { known, lost } = take advance(edit survey, event)
     if extend(edit growing, known) is some(ended) { emit(ended, visit) }
     if extend(edit growing, lost) is some(ended) { emit(ended, visit) }
   }

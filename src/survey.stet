@@ -1,5 +1,6 @@
 // Measures one window, while a meter follows the whole trace.
 import ./clocks { Event }
+import ./ledger { Charge }
 import ./meter { Account, Meter, Usage, current_of, holds_something_on }
 import ./trace { Header }
 import ./window { Window }
@@ -102,6 +103,19 @@ pub fn Survey.usage(self) -> Usage {
   claim every account: Account { result.amount(account) == @amount(account) }
 
   (@at_end else @meter.usage()).since(@at_start else @meter.usage())
+}
+
+// The charge for the time that's known, and for the time that was lost.
+pub data Totals { known: Charge, lost: Charge }
+
+// The window's charge so far. Unlike `usage`, this copies no ledger, so it suits every event.
+pub fn Survey.totals(self) -> Totals {
+  claim result.lost == @amount(:lost) and result.known + result.lost == @amount(:total)
+
+  start = @at_start else return Totals { known: 0, lost: 0 }
+  end = if @at_end is some(usage) { usage.ledger } else { @meter.ledger }
+  lost = end.lost - start.ledger.lost
+  Totals { known: end.total - start.ledger.total - lost, lost }
 }
 
 // Two windows that meet add up to the one that spans them, after any events. This is never run.
