@@ -18,7 +18,7 @@ pub data Line {
 
 fn cause_text(labels: Labels, cause: Cause) -> Text {
   match cause {
-    :held(holders) => holders.map(feature => labels.features[feature]).join(", ")
+    :held(holders) => holders.map(feature => labels.features[feature][..]).join(", ")
     :idle => "idle"
     :unrequested => "unknown (no request)"
     :lost => "unknown (lost to overflow)"

@@ -105,7 +105,7 @@ fn extend(edit growing: Stretch?, take next: Stretch?) -> Stretch? {
 }
 
 // A claim can't name a callback's calls, so they all go through this.
-fn emit<E>(stretch: Stretch, visit: fn(Stretch) fails E) { visit(stretch) }
+fn emit<E>(take stretch: Stretch, visit: fn(take Stretch) fails E) { visit(stretch) }
 
 // Whether a stretch has the activity of every piece so far that it shares any time with.
 spec fn is_true_to_pieces(stretch: Stretch) -> Bool {
@@ -126,7 +126,7 @@ spec fn is_emitted_until(window: Window, time: Int) -> Bool {
     or (last emit(stretch, _) returned _ and stretch.until == time)
 }
 
-pub fn each_stretch<E>(edit timeline: Timeline, window: Window, visit: fn(Stretch) fails E) {
+pub fn each_stretch<E>(edit timeline: Timeline, window: Window, visit: fn(take Stretch) fails E) {
   // Joining pieces never names anyone for another's time, and leaves no gap or overlap.
   claim before emit(stretch, _) {
     is_true_to_pieces(stretch) and is_emitted_until(window, stretch.from)
