@@ -140,11 +140,11 @@ fn fold(
 
 pub fn each_line<E>(
   edit timeline: Timeline,
+  labels: Labels,
   window: Window,
   minimum: Time,
   visit: fn(Line) fails E,
 ) {
-  labels = Labels(timeline.header())
   var growing: Line? = none
   stretches.each_stretch(edit timeline, window, stretch => {
     responsible = responsible_text(labels, stretch.activity)

@@ -68,7 +68,8 @@ test "a line only takes in time that all of its features held something for" {
 
 fn lines_of(bytes: [u8], window: Window, minimum: Time) -> List<Line> {
   var timeline = Timeline.open(bytes), lines = List<Line>()
-  each_line(edit timeline, window, minimum, line => lines.push(line))
+  labels = Labels(timeline.header())
+  each_line(edit timeline, labels, window, minimum, line => lines.push(line))
   lines
 }
 

@@ -105,16 +105,21 @@ fn check_start(take ahead: Timeline, start: Time) {
   }
 }
 
+// The part of a trace that a command shows, and the names that it prints.
+data View { window: Window, is_window_given: Bool, labels: Labels }
+
 // Lets `show` print what can be read of the window, and then fails if any of the trace is damaged.
-fn show_trace(file: cli.File, edges: Edges, show: fn(edit Timeline, Edges) fails Failure) {
+fn show_trace(file: cli.File, edges: Edges, show: fn(edit Timeline, View) fails Failure) {
   bytes = read_trace(file)
   var timeline = Timeline.open(bytes) catch damage { fail Failure.damaged(damage) }
-  check_start(timeline, edges.window().from)
-  show(edit timeline, edges)
+  window = edges.window()
+  check_start(timeline, window.from)
+  view = View { window, is_window_given: edges.is_given(), labels: Labels(timeline.header()) }
+  show(edit timeline, view)
   if timeline.damage is some(damage) { fail Failure.damaged(damage) }
 }
 
-fn print_report(edit timeline: Timeline, edges: Edges) {
+fn print_report(edit timeline: Timeline, view: View) {
   // The survey gets every event, once and in order.
   claim before Survey.apply(_, event) { last Timeline.next returned next and next == event }
   claim before Survey.apply(_, _) { Timeline.next.calls.size == Survey.apply.calls.size + 1 }
@@ -122,36 +127,38 @@ fn print_report(edit timeline: Timeline, edges: Edges) {
     last Timeline.next returned none and Timeline.next.calls.size == Survey.apply.calls.size + 1
   }
 
-  var survey = Survey(timeline.header(), edges.window())
+  var survey = Survey(timeline.header(), view.window)
   while timeline.next() is some(event) { survey.apply(event) }
-  (labels, is_damaged) = (Labels(timeline.header()), timeline.damage is not none)
-  print(report.report(labels, survey, is_damaged, shows_window: edges.is_given()))
+  is_damaged = timeline.damage is not none
+  print(report.report(view.labels, survey, is_damaged, shows_window: view.is_window_given))
 }
 
-fn print_periods(edit timeline: Timeline, edges: Edges, length: periods.Length) {
-  (labels, window) = (Labels(timeline.header()), edges.window())
+fn print_periods(edit timeline: Timeline, view: View, length: periods.Length) {
   with_output(add => {
     add(listing.period_heading())
-    periods.each_period(edit timeline, window, length, period => {
-      add(listing.period_line(labels, period))
+    periods.each_period(edit timeline, view.window, length, period => {
+      add(listing.period_line(view.labels, period))
     })
   })
 }
 
-fn print_stretches(edit timeline: Timeline, edges: Edges, minimum: Time) {
-  window = edges.window()
+fn print_stretches(edit timeline: Timeline, view: View, minimum: Time) {
   with_output(add => {
     add(listing.stretch_heading())
-    folding.each_line(edit timeline, window, minimum, line => add(listing.stretch_line(line)))
+    folding.each_line(edit timeline, view.labels, view.window, minimum, line => {
+      add(listing.stretch_line(line))
+    })
   })
 }
 
-fn print_events(edit timeline: Timeline, edges: Edges) {
-  (labels, window) = (Labels(timeline.header()), edges.window())
+fn print_events(edit timeline: Timeline, view: View) {
   with_output(add => {
     var state = WatchState()
     while timeline.next() is some(event) {
-      if window.meets(event.at, event.until) { add(listing.event_line(labels, state, event)) }
+      if view.window.meets(event.at, event.until) {
+        add(listing.event_line(view.labels, state, event))
+      }
+
       state.apply(event.change)
     }
   })
@@ -184,11 +191,11 @@ fn run(command: Command) {
 
   match command {
     :report(file, edges) => show_trace(file, edges, print_report)
-    :periods(file, edges, options) => show_trace(file, edges, (edit timeline, _) => {
-      print_periods(edit timeline, edges, options.length.micros)
+    :periods(file, edges, options) => show_trace(file, edges, (edit timeline, view) => {
+      print_periods(edit timeline, view, options.length.micros)
     })
-    :stretches(file, edges, options) => show_trace(file, edges, (edit timeline, _) => {
-      print_stretches(edit timeline, edges, options.minimum?.micros else 0)
+    :stretches(file, edges, options) => show_trace(file, edges, (edit timeline, view) => {
+      print_stretches(edit timeline, view, options.minimum?.micros else 0)
     })
     :events(file, edges) => show_trace(file, edges, print_events)
     :compare(file) => print_comparison(read_trace(file))
