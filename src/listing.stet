@@ -13,6 +13,7 @@ import ./watch_state { WatchState }
 const time_width = 14
 const charge_width = 19
 const current_width = 14
+const spaces = " ".repeat(charge_width)
 
 fn overflow_text(labels: Labels, before: WatchState, overflow: Overflow, until: Time) -> Text {
   dropped = overflow.dropped.with_noun("record", "records")
@@ -40,9 +41,13 @@ pub fn event_line(labels: Labels, before: WatchState, event: Event) -> Text {
   "{seconds(event.at).pad_start(time_width)}  {what}\n"
 }
 
+// The spaces that line a cell up on the right. Unlike pad_start, this allocates nothing.
+fn padding(cell: Str, width: Size) -> Str { spaces[..max(width - cell.size, 0)] }
+
 // The columns that a stretch's line and a period's both begin with.
 fn span_columns(from: Str, until: Str, charge: Str) -> Text {
-  "{from.pad_start(time_width)}  {until.pad_start(time_width)}  {charge.pad_start(charge_width)}"
+  (from_pad, until_pad) = (padding(from, time_width), padding(until, time_width))
+  "{from_pad}{from}  {until_pad}{until}  {padding(charge, charge_width)}{charge}"
 }
 
 fn span_heading() -> Text { span_columns("from (s)", "until (s)", "picocoulombs") }

@@ -195,7 +195,7 @@ pub fn Meter.apply(edit self, event: Event) {
       and @loads[component].level == (level_set_by(event.change, component) else load.level)
   }
 
-  @charge_known_time(event.at - @now)
+  if event.at > @now { @charge_known_time(event.at - @now) }
   match event.change {
     :level(component, level) => @loads[component].level = level
     :overflow(overflow) => {

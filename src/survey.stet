@@ -44,7 +44,8 @@ fn meter_after(take meter: Meter, event: Event) -> Meter {
   meter
 }
 
-pub fn Survey.apply(edit self, event: Event) {
+// This is inline because `stretches` is a few percent slower otherwise.
+pub inline fn Survey.apply(edit self, event: Event) {
   // Every event reaches the meter, whatever the window. So the whole trace decides who is blamed.
   claim @meter == meter_after(old @meter, event) and @window == old @window
 
