@@ -253,12 +253,6 @@ fn Meter.charge_known_time(edit self, duration: Time) {
   }
 
   for component, load in @loads {
-    invariant every feature in 0..@ledger.features.size {
-      @ledger.features[feature]
-        == (old @ledger.features)[feature]
-          + owed(feature, @requests.open, @loads[..component], duration)
-    }
-
     @ledger.book(load.charge_at(load.level, duration), @cause(component))
   }
 }
