@@ -1,53 +1,69 @@
 # watchtrace
-Reads a smartwatch's packed power trace, and says which features used the battery. It replaces the older C reader in legacy/, and can check itself against it. FORMAT.md describes the trace.
+watchtrace tells you which features of a smartwatch used its battery. A prototype watch keeps a packed trace of the levels of its components, such as the radio, and of each feature's requests to keep a component on. The watch times them by a fast clock while it runs, and by a slow one while it sleeps. This command reads that trace, joins the two clocks into one time, divides the charge among the features, and lists the requests that were never released.
+
+It replaces the older C reader in legacy/, and can check itself against that reader. FORMAT.md describes the trace, and NOTES.md has the finer rules.
 
 ## Running it
-`stet build` needs a C compiler, and writes tmp/main. Keep the folder main.foreign beside it.
+Build the program with `stet build`, which needs a C compiler. That writes tmp/main, and the folder main.foreign, which has to stay beside it. If you have no trace, `demo` records a made-up watch with the C writer. It never replaces a file. Then `report` ranks the features.
 
-    tmp/main demo tmp/day.wpt --hours 24   # record a made-up watch with the C writer
-    tmp/main report tmp/day.wpt            # rank the features, and list requests never released
-    tmp/main periods tmp/day.wpt           # each hour's charge, and its largest cause
-    tmp/main stretches tmp/day.wpt         # who is responsible for each stretch of time
-    tmp/main events tmp/day.wpt            # each event, at its joined time
-    tmp/main compare tmp/day.wpt           # the first difference from the C reader, if any
-
-The report begins:
-
+    $ stet build
+    $ tmp/main demo tmp/day.wpt --hours 24
+    $ tmp/main report tmp/day.wpt
     The trace lasts 86401.589589 s, with 2839.908243 s lost to overflow.
 
     rank  cause                              picocoulombs     mAh   share
        1  weather                      37,837,058,463,500  10.510   48.0%
        2  workout                      12,504,230,127,500   3.473   15.9%
+       3  heart_rate                   11,842,436,401,500   3.290   15.0%
+       4  notifications                 7,111,331,954,000   1.975    9.0%
+       5  watch_face                    6,270,116,350,000   1.742    8.0%
+       6  steps                           905,212,800,000   0.251    1.1%
+          idle                            906,533,320,523   0.252    1.2%
+          unknown: on with no request      41,600,769,600   0.012    0.1%
+          unknown: lost to overflow     1,337,797,367,863   0.372    1.7%
+          total                        78,756,317,554,486  21.877  100.0%
 
-Features that have exactly the same name are printed with their numbers in the header, counting from 0, as in `alarm (0)` and `alarm (2)`. So are components. A feature named exactly `idle` or `total` always has its number, once, as in `idle (1)`.
+    Requests never released: 1
+    feature  component  slot  times    first (s)      held (s)  until
+    weather  radio         8      1  3000.055194  83401.534395  the trace's end
 
-In `events`, an overflow's line goes on with each component whose level differs from before it, in the header's order, and then each slot whose open request it ended, lowest first. The line is the same in any window. A level that changed and changed back in lost time isn't shown, and nor is a request that both began and ended there.
+    Requests that ended in an overflow: 24
+    Releases with no open request: 0
 
-    overflow: 7 records lost, until 2.500000; radio is now at level 0; gps is now at level 2; slot 2 ended; slot 5 ended
+Here the weather feature used nearly half of the charge, because it asked for the radio after 50 minutes and never released it.
 
-The exit code is 1 if the trace is damaged, in which case the part before the damage is still shown. It's 2 for a bad argument or file, 3 if output or help was lost, and 4 if the readers differ. A closed pipe, as after `| head`, ends it quietly with 141. `demo` never replaces a file.
+## How charge is divided
+Each component has four levels. It's resting at level 0, and on at the others. Its charge is its level's current, from the trace's header, times the microseconds that it spent there. That's a whole number of picocoulombs. The mAh and shares are rounded for reading, so they may not add up.
+
+| The component is | Its charge goes to |
+|-|-|
+| on, and features have requests open for it | those features, equally |
+| on, with no request | unknown |
+| resting, even if it's requested | idle |
+| in time lost to an overflow | unknown |
+
+An overflow happens when the watch's buffer fills, and it drops records until the buffer is flushed. The charge for lost time is an estimate, since the trace only says how long the watch ran and how long it slept. An overflow's running part is what its fast ticks alone add to the joined time, in whole microseconds, and the rest is asleep. Asleep, the processor is costed at level 0. Running, it's costed at its last known level, or at level 1 if that is 0. The other components stay at their last known levels. So the estimate can be far too high or too low, if a component changed level in the lost time.
+
+The watch keeps each request in a numbered slot. A request counts as never released if its slot is reused while it's open, or if it's still open at the trace's end. If the trace breaks off before its end, the requests that are open there are listed apart, and aren't blamed.
 
 ## Finding when the battery drained
-`periods` cuts the trace into hours, or into periods of `--every T`. The last may be shorter.
+`periods` cuts the trace into hours, or into periods of `--every T`, and gives each one's charge and largest cause. The last period may be shorter than the others. One with no charge has `-` for its cause.
 
+    $ tmp/main periods tmp/day.wpt --to 2h
           from (s)       until (s)         picocoulombs    microamperes        lost (s)  largest cause
           0.000000     3600.000000   14,047,919,482,602        3902.200      117.996170  workout
        3600.000000     7200.000000    2,822,536,883,925         784.038      117.996170  weather
 
-To look at just the bad time, give `report`, `periods`, `stretches` or `events` a window:
-
-    tmp/main periods tmp/day.wpt --to 1h --every 5m
-    tmp/main report tmp/day.wpt --from 22m --to 40m
-
-The window includes `--from`, which is 0 by default, and not `--to`, which has no limit by default. A time has up to six decimal places, and is in seconds unless it ends with `m`, `h` or `d`: `90`, `0.25s` or `1.5h`. A `--from` past the end of what can be read is refused.
+To look at just the bad time, give `report`, `periods`, `stretches` or `events` a window, as in `report tmp/day.wpt --from 22m --to 40m`. The window includes `--from`, which is 0 by default, and not `--to`, which has no limit by default. A time has up to six decimal places, and is in seconds unless it ends with `m`, `h` or `d`: `90`, `0.25s` or `1.5h`. A `--from` past the end of what can be read is refused.
 
 The whole trace is still read. So earlier levels and requests carry into the window, damage anywhere exits with 1, and a request that's released after the window isn't blamed. One that was never released is listed if it began in the window or was held for some of its time. Its `held` is just the time in the window, while `first` and `until` are the real ones. The report's last two counts cover the window's events, taking an overflow at its start. `events` also prints an overflow that reaches into the window.
 
-## Finding the long stretches
-`stretches --min T` folds brief stretches into the line before. T is written as for `--from`, and a stretch is brief if its part in the window lasts less than that. `--min 0` folds nothing.
+Where a window's edge falls between two events, each cause gets, before the edge, what it would if the trace ended there. Where it falls inside an overflow, the running part is divided in proportion to the time, rounding what's before the edge down to a microsecond. Either way, the rest of the charge falls after the edge.
 
-    tmp/main stretches tmp/day.wpt --to 4 --min 0.01
+## Finding who was responsible
+`stretches` lists each stretch of time in which the same features held the same components on. With `--min T`, it folds brief stretches into the line before, so that the long ones stand out. T is written as for `--from`, and a stretch is brief if its part in the window lasts less than that. `--min 0` folds nothing.
 
+    $ tmp/main stretches tmp/day.wpt --to 4 --min 0.01
           from (s)       until (s)         picocoulombs  responsible
           0.000000        0.006000           10,842,000  cpu at 1: steps
           0.006000        4.000000           84,214,000  idle (+3 brief)
@@ -65,19 +81,35 @@ A line can still hide a lot, so keep T below the stretches that you want to see,
 - A component that the line names may be off, or at another level, in the time that's hidden.
 - Names with commas can give different holders the same text. Their stretches join however long they are, and aren't counted.
 
-## How charge is divided
-A component's charge is its level's current, from the trace's header, times the microseconds that it spent there. That's a whole number of picocoulombs. The mAh and shares are rounded for reading, so they may not add up.
+## Looking at the events
+`events` lists each record of the trace, at its time in seconds.
 
-| The component is | Its charge goes to |
+    $ tmp/main events tmp/day.wpt --from 1262 --to 1380.03
+       1262.023209  steps requests cpu in slot 0
+       1262.023209  cpu goes to level 1
+       1262.029209  overflow: 480 records lost, until 1380.025379; slot 0 ended
+       1380.025379  steps requests cpu in slot 0
+
+An overflow's line goes on with each component whose level differs from before it, in the header's order, as in `radio is now at level 0`. Then it has each slot whose open request it ended, lowest first. The line is the same in any window. A level that changed and changed back in lost time isn't shown, and nor is a request that both began and ended there.
+
+`compare` runs the old C reader on the trace too, and prints the first difference between the readers, if there is one.
+
+    $ tmp/main compare tmp/day.wpt
+    Both readers give the same 338,563 events.
+
+## How names are printed
+Features that have exactly the same name are printed with their numbers in the header, counting from 0, as in `alarm (0)` and `alarm (2)`. So are components. A feature named exactly `idle` or `total` always has its number, once, as in `idle (1)`. A feature named `-` prints like the mark in `periods` for no charge.
+
+## Exit codes
+| Code | What it means |
 |-|-|
-| on, and features have requests open for it | those features, equally |
-| on, with no request | unknown |
-| resting, even if it's requested | idle |
-| in time lost to an overflow | unknown |
-
-The charge for lost time is an estimate, since the trace only says how long the watch ran and how long it slept. An overflow's running part is what its fast ticks alone add to the joined time, in whole microseconds, and the rest is asleep. Asleep, the processor is costed at level 0. Running, it's costed at its last known level, or at level 1 if that is 0. The other components stay at their last known levels.
-
-Where a window's edge falls between two events, each cause gets, before the edge, what it would if the trace ended there. Where it falls inside an overflow, the running part is divided in proportion to the time, rounding what's before the edge down to a microsecond. Either way, the rest of the charge falls after the edge.
+| 0 | The command succeeded. |
+| 1 | The trace is damaged. The part before the damage is still shown. |
+| 2 | An argument or a file is bad. Without main.foreign, every command exits with 2. |
+| 3 | The output or the help couldn't be written. |
+| 4 | `compare` found that the readers differ. |
+| 101 | The C code, which `demo` and `compare` use, couldn't start or was killed. A run-time check that fails also exits with 101. |
+| 141 | A closed pipe, as after `\| head`, ended the program quietly. |
 
 ## Limits
 - Exit code 0 means that a trace is well formed, and not that it's unchanged. There's no checksum, and most one-bit changes pass.
@@ -91,7 +123,7 @@ Where a window's edge falls between two events, each cause gets, before the edge
 - `demo` and `compare` can't start their C code under a very small limit on file size, such as `ulimit -f 1`.
 
 ## What's proved
-These hold unless a run-time check stops the program. The rules about charge, requests, stretches, windows and time are proved one step at a time. Three jobs around them are only tested: decoding the file's values, passing the right options and results between the proved parts, and printing.
+`stet prove` proves the rules below for every input. They hold unless a run-time check stops the program. The rules about charge, requests, stretches, windows and time are proved one step at a time. Three jobs around them are only tested: decoding the file's values, passing the right options and results between the proved parts, and printing.
 
 **Charge**
 - The charge of the features, idle use and unknown causes adds up exactly to the total, and so do the report's rows.
@@ -135,14 +167,16 @@ The `responsible` text and the printed lines are only tested, with or without `-
 - No file makes the new reader or the joining of the clocks panic.
 
 ## What's only tested
-- That a good trace is accepted, that the values in its header and records are decoded as FORMAT.md says, and that a bad magic, tag or other value is refused, where and why. The new reader is compared with the C reader on generated traces, and on every cut and every one-byte change of a sample.
-- That a run of zeros is looked for at the byte where each record begins, and that no file with 81 zeros in a row passes.
-- That `compare` notices a difference.
-- Each stretch's charge, the order of features with equal charge, the grouping of unreleased requests into rows and their times held, the list of those open where a trace breaks off, the report's last two counts, and all printing.
-- Each period's charge, current, lost time and largest cause, and that they agree with `report` on that period.
-- Reading times from the command line, refusing bad ones, and which events `events` prints in a window.
-- That the proved parts work together over a whole trace. A model of the watch checks that, from the C writer's calls to the printed report, periods and stretches, on watches with up to 16 components, 64 features and 64 slots, and any rates and currents. Its windows have edges at events, a microsecond from them, between them and inside overflows.
-- All of the C code, including that the writer keeps time across flushes. It runs in a sandbox with no files and no network.
+`stet test --scripts` runs the tests. Those of whole commands are in src/commands/, by subject, and each module's own are beside it.
+
+- The tests check that a good trace is accepted, that the values in its header and records are decoded as FORMAT.md says, and that a bad magic, tag or other value is refused, where and why. The new reader is compared with the C reader on generated traces, and on every cut and every one-byte change of a sample.
+- They check that a run of zeros is looked for at the byte where each record begins, and that no file with 81 zeros in a row passes.
+- They check that `compare` notices a difference.
+- They check each stretch's charge, the order of features with equal charge, the grouping of unreleased requests into rows and their times held, the list of those open where a trace breaks off, the report's last two counts, and all printing.
+- They check each period's charge, current, lost time and largest cause, and that those agree with `report` on that period.
+- They check how times are read from the command line, that bad ones are refused, and which events `events` prints in a window.
+- A model of the watch checks that the proved parts work together over a whole trace, from the C writer's calls to the printed report, periods and stretches. It does so on watches with up to 16 components, 64 features and 64 slots, and any rates and currents. Its windows have edges at events, a microsecond from them, between them and inside overflows.
+- None of the C code is proved. Its tests include that the writer keeps time across flushes. It runs in a sandbox with no files and no network.
 
 ## What's checked at run time
 Past the reader and the clocks, the code isn't proved free of panics. An index or a sum that's out of range, or an event that's out of order, would stop the program. Tests run every command on traces with changed bytes.
